@@ -1,0 +1,23 @@
+# Notes
+
+## Open questions about the spec
+- **Is an overrun limit for each order, or for all of a customer's orders together?** It's taken as
+  a number of copies for each order. A customer with a limit of 50 and two orders may get 50 extra
+  of each.
+- **Is overrun counted before or after spoilage?** After, as coverage is. If fewer sheets spoil than
+  the planner expected, the press makes more copies than the plan shows.
+- **What if a customer lowers their limit after their job is on a sheet?** The change is refused
+  while an unprinted sheet would pass the new limit, and the jobs are named, so that a planner can
+  replan them first.
+
+## Rules that must always hold
+1. Every order on a sheet is covered in full, after the expected spoilage.
+2. No customer is planned more extra copies of an order than their overrun limit.
+3. A plan is refused for its run length only if no run length suits every order, and the refusal
+   names the jobs that conflict.
+4. Jobs share a sheet only if their paper and inks match, and never take more slots than it has.
+5. A job is never committed to two sheets, however many planners try at once, and a job that has
+   been printed is never planned again.
+6. A waiting job is offered for a sheet's empty slots exactly when adding it would be accepted.
+7. Nobody gets in without a token. Only sales staff change customers and orders, and only planners
+   change sheets.
