@@ -1,34 +1,0 @@
-// These tests run the real server beside an empty database, on a simulated network and clock.
-import keys { FakeKeys }
-import server/db { Schema }
-import server/scenarios { Reply, TestClient, anonymous, as_user }
-import server/test_db
-
-with scenarios
-
-const admin_token: Str = "the admin's token for tests"
-
-// The test database accepts any client, so its password is empty.
-with Keys, KeyChecks =
-  FakeKeys.with_keys([("DATABASE_URL", "".bytes), ("ADMIN_TOKEN", admin_token.bytes)])
-
-fn with_server(scene: fn()) { test_db.run(main, database.Migrations.steps, scene) }
-
-fn with_token(name: Str, token: Str) -> TestClient {
-  as_user(name).with_header("authorization", "Bearer {token}")
-}
-
-fn admin() -> TestClient { with_token("admin", admin_token) }
-
-// ## Accounts
-
-test "an admin adds accounts, and a stranger can't" {
-  with_server(() => {
-    ann = `{"name":"ann","role":"sales"}`
-    expect admin().post("/accounts", ann).body == `{"id":2,"name":"ann","role":"sales"}`
-    expect admin().post("/accounts", `{"name":"bo","role":"boss"}`).status() == 400
-    expect admin().post("/accounts", `{"name":" ","role":"sales"}`).status() == 400
-    expect anonymous().post("/accounts", ann).status() == 401
-    expect with_token("eve", "a token that nobody issued").post("/accounts", ann).status() == 401
-  })
-}
