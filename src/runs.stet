@@ -1,0 +1,106 @@
+// How many sheets to run. Each order is suited by an unbroken range of run lengths, so the orders
+// on a sheet are suited by the overlap of their ranges.
+
+pub type Quantity = Int where 1 <= it <= 1_000_000_000
+pub type OverrunLimit = Int where 0 <= it <= 1_000_000_000
+pub type Slots = Int where 1 <= it <= 1000
+
+// The percentage of sheets that are ruined.
+pub type Spoilage = Decimal(2) where 0 <= it < 100
+
+// All of the sheets, in a Spoilage's units.
+const whole = 10_000
+
+// No order is suited by more: the most copies that one accepts, in one slot, at the worst spoilage.
+const max_run = 2_000_000_001 * whole
+
+pub type RunLength = Int where 0 <= it <= max_run
+
+// What one job asks of a run. Each good sheet gives it a copy for each of its slots.
+pub data Demand { quantity: Quantity, overrun_limit: OverrunLimit, slots: Slots }
+
+// ## The rule, as the claims state it
+
+// A sheet that's partly ruined is ruined, so spoiled sheets are rounded up.
+pub spec fn yield_of(run: Int, spoilage: Spoilage, slots: Int) -> Int {
+  slots * (run - (run * spoilage.units).ceil_div(10_000))
+}
+
+pub spec fn suits(run: Int, spoilage: Spoilage, demand: Demand) -> Bool {
+  demand.quantity <= yield_of(run, spoilage, demand.slots) <= demand.quantity + demand.overrun_limit
+}
+
+// ## Working it out
+
+// The good copies that a job gets from a run.
+pub fn copies(run: RunLength, spoilage: Spoilage, slots: Slots) -> Int {
+  claim result == yield_of(run, spoilage, slots)
+
+  slots * (run * (whole - spoilage.units) / whole)
+}
+
+// The run lengths from `shortest` to `longest`. There are none if `longest` is the smaller.
+pub data Window { shortest: RunLength, longest: RunLength }
+
+pub fn Window.has(self, run: Int) -> Bool { @shortest <= run <= @longest }
+
+pub fn Window.is_empty(self) -> Bool { @longest < @shortest }
+
+pub fn Window.overlap(self, other: Window) -> Window {
+  Window { shortest: max(@shortest, other.shortest), longest: min(@longest, other.longest) }
+}
+
+// The run lengths that suit one job.
+pub fn window(demand: Demand, spoilage: Spoilage) -> Window {
+  claim every run: Int { result.has(run) == suits(run, spoilage, demand) }
+
+  kept = whole - spoilage.units
+  fewest_good = demand.quantity.ceil_div(demand.slots)
+  most_good = (demand.quantity + demand.overrun_limit) / demand.slots
+  Window {
+    shortest: (fewest_good * whole).ceil_div(kept),
+    longest: ((most_good + 1) * whole - 1) / kept,
+  }
+}
+
+// The run lengths that suit all of these jobs.
+pub fn shared_window(demands: [Demand], spoilage: Spoilage) -> Window {
+  claim every run: RunLength {
+    result.has(run) == every demand in demands { suits(run, spoilage, demand) }
+  }
+
+  var shared = Window { shortest: 0, longest: max_run }
+  for at, demand in demands {
+    invariant every run: RunLength {
+      shared.has(run) == every earlier in demands[..at] { suits(run, spoilage, earlier) }
+    }
+
+    shared = shared.overlap(window(demand, spoilage))
+  }
+
+  shared
+}
+
+// The shortest run that suits all of these jobs, if any does.
+pub fn run_length(demands: [Demand], spoilage: Spoilage) -> RunLength? {
+  claim if result is some(run) {
+    every demand in demands { suits(run, spoilage, demand) }
+  }
+
+  // No run is overlooked, and no paper is wasted.
+  claim every other: Int {
+    if other >= 0 and every demand in demands { suits(other, spoilage, demand) } {
+      result is some(run) and run <= other
+    }
+  }
+
+  // Rounding never leaves a customer short: the exact share of good copies covers their order.
+  claim if result is some(run) {
+    every demand in demands {
+      run * demand.slots * (10_000 - spoilage.units) >= demand.quantity * 10_000
+    }
+  }
+
+  shared = shared_window(demands, spoilage)
+  if shared.is_empty() { none } else { shared.shortest }
+}
