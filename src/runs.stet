@@ -1,5 +1,6 @@
 // How many sheets to run. Each order is suited by an unbroken range of run lengths, so the orders
 // on a sheet are suited by the overlap of their ranges.
+must not panic
 
 pub type Quantity = Int where 1 <= it <= 1_000_000_000
 pub type OverrunLimit = Int where 0 <= it <= 1_000_000_000
@@ -63,14 +64,29 @@ pub fn window(demand: Demand, spoilage: Spoilage) -> Window {
   }
 }
 
+// Each end is the tightest that any of these jobs sets.
+spec fn is_tightest(shared: Window, demands: [Demand], spoilage: Spoilage) -> Bool {
+  (every demand in demands {
+    window(demand, spoilage).shortest <= shared.shortest
+      and shared.longest <= window(demand, spoilage).longest
+  })
+    and (shared.shortest == 0
+      or any demand in demands { window(demand, spoilage).shortest == shared.shortest })
+    and (shared.longest == max_run
+      or any demand in demands { window(demand, spoilage).longest == shared.longest })
+}
+
 // The run lengths that suit all of these jobs.
 pub fn shared_window(demands: [Demand], spoilage: Spoilage) -> Window {
   claim every run: RunLength {
     result.has(run) == every demand in demands { suits(run, spoilage, demand) }
   }
 
+  claim is_tightest(result, demands, spoilage)
+
   var shared = Window { shortest: 0, longest: max_run }
   for at, demand in demands {
+    invariant is_tightest(shared, demands[..at], spoilage)
     invariant every run: RunLength {
       shared.has(run) == every earlier in demands[..at] { suits(run, spoilage, earlier) }
     }
@@ -103,4 +119,50 @@ pub fn run_length(demands: [Demand], spoilage: Spoilage) -> RunLength? {
 
   shared = shared_window(demands, spoilage)
   if shared.is_empty() { none } else { shared.shortest }
+}
+
+// ## When no run suits
+
+pub spec fn can_share(a: Demand, b: Demand, spoilage: Spoilage) -> Bool {
+  any run: Int { suits(run, spoilage, a) and suits(run, spoilage, b) }
+}
+
+// A job is in conflict if no run suits it even by itself, or if it can't share one with another
+// job. A job that nothing suits can't share with anyone, so it doesn't count against the others.
+pub spec fn is_in_conflict(demand: Demand, demands: [Demand], spoilage: Spoilage) -> Bool {
+  not can_share(demand, demand, spoilage) or any other in demands {
+    can_share(other, other, spoilage) and not can_share(demand, other, spoilage)
+  }
+}
+
+// Says for each job whether it's in conflict.
+pub fn conflicts(demands: [Demand], spoilage: Spoilage) -> List<Bool> {
+  claim result.size == demands.size
+  claim every at, demand in demands { result[at] == is_in_conflict(demand, demands, spoilage) }
+
+  possible = demands.filter(demand => not window(demand, spoilage).is_empty())
+  tightest = shared_window(possible, spoilage)
+  proof windows_decide(spoilage)
+  demands.map(demand => {
+    own = window(demand, spoilage)
+    own.is_empty() or own.longest < tightest.shortest or tightest.longest < own.shortest
+  })
+}
+
+proof fn windows_decide(spoilage: Spoilage) {
+  claim every a: Demand, b: Demand {
+    can_share(a, b, spoilage) == not window(a, spoilage).overlap(window(b, spoilage)).is_empty()
+  } by {
+    spec run = max(window(a, spoilage).shortest, window(b, spoilage).shortest)
+    prove window(a, spoilage).has(run) == suits(run, spoilage, a)
+    prove window(b, spoilage).has(run) == suits(run, spoilage, b)
+  }
+}
+
+// There's always a job to name: if no run suits them all, one or two of them are enough to show it.
+pub proof fn some_job_is_to_blame(demands: [Demand], spoilage: Spoilage) {
+  claim (run_length(demands, spoilage) is none)
+    == any demand in demands { is_in_conflict(demand, demands, spoilage) }
+
+  windows_decide(spoilage)
 }

@@ -23,3 +23,15 @@ test "one copy over a limit is too many" {
 test "the largest order at the worst spoilage" {
   expect run_length([job(1_000_000_000, 1_000_000_000, 1)], 99.99) == 10_000_000_000_000
 }
+
+test "both sides of a conflict are named, and a job that suits either isn't" {
+  expect conflicts([job(100, 10, 1), job(100, 900, 1), job(500, 0, 1)], 0) == [true, false, true]
+}
+
+test "a job that no run suits is named alone" {
+  expect conflicts([job(101, 0, 2), job(51, 9, 1), job(45, 6, 1)], 0) == [true, false, false]
+}
+
+test "jobs whose ranges only touch don't conflict" {
+  expect conflicts([job(100, 10, 1), job(110, 0, 1)], 0) == [false, false]
+}
