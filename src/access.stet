@@ -5,7 +5,7 @@ import json { Json }
 import keys
 import sql { Row }
 import server/auth
-import server/http { Staff }
+import server/http { SignedIn, Staff }
 import server/row_ids { Id }
 import server/tables
 
@@ -15,6 +15,9 @@ import server/tables
 pub type Role = sales | planner | admin
 pub Role is Json
 pub Role is Row
+
+// Anyone who's signed in may read everything but the accounts.
+pub type Employee = SignedIn<Text>
 
 pub type Admin = Staff<Text>
 
@@ -56,3 +59,25 @@ pub Accounts is row_ids.Table {
 pub fn accounts(admin: Admin) -> sql.Writable<Accounts, sql.Everyone> {
   Accounts.whole().for_staff(admin)
 }
+
+pub type Papers {}
+Papers is tables.Shared { name = "paper" }
+
+pub Papers is row_ids.Table {
+  Key = Int
+  fn column() -> row_ids.Column { Papers.whole().ids_in("id") }
+}
+
+pub fn papers() -> sql.Rows<Papers> { Papers.rows().read_only() }
+pub fn papers_to_change(_: Admin) -> sql.Writable<Papers, sql.Everyone> { Papers.rows() }
+
+pub type Inks {}
+Inks is tables.Shared { name = "ink" }
+
+pub Inks is row_ids.Table {
+  Key = Int
+  fn column() -> row_ids.Column { Inks.whole().ids_in("id") }
+}
+
+pub fn inks() -> sql.Rows<Inks> { Inks.rows().read_only() }
+pub fn inks_to_change(_: Admin) -> sql.Writable<Inks, sql.Everyone> { Inks.rows() }

@@ -22,5 +22,12 @@ pub Migrations is db.Schema {
         insert into account (name, role) values ('admin', 'admin')
         """,
     ),
+    db.step(
+      "create_catalog",
+      """
+        create table paper (id bigserial primary key, name text not null unique);
+        create table ink (id bigserial primary key, name text not null unique)
+        """,
+    ),
   ]
 }

@@ -11,10 +11,12 @@ import server/db { Db }
 import server/http
 import ./access { Role }
 import ./accounts
+import ./catalog
 import ./database
 
 fn add_routes(edit router: http.Router<Text>) {
   accounts.add_routes(edit router)
+  catalog.add_routes(edit router)
   router.health("/healthz", () => true)
 }
 

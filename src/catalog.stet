@@ -1,0 +1,45 @@
+// The shop's paper stocks and inks, which admins add. None is ever removed.
+import error
+import json { Json }
+import sql { Row }
+import server/db { Page, Tx }
+import server/http { Created }
+import server/row_ids { Id }
+import server/verbs { Verbs }
+import ./access { Admin, Employee, Inks, Papers }
+import ./fields { Name, Paging }
+
+pub fn add_routes(edit router: http.Router<Text>) {
+  router.read("GET /papers", list_papers)
+  router.change("POST /papers", add_paper)
+  router.read("GET /inks", list_inks)
+  router.change("POST /inks", add_ink)
+}
+
+data NewEntry is Json { name: Name }
+data Paper is Json, Row { id: Id<Papers>, name: Text }
+data Ink is Json, Row { id: Id<Inks>, name: Text }
+
+fn list_papers(_: Employee, paging: Paging) -> Page<Paper> {
+  db.page<Paper>(access.papers(), "id", paging.page())
+}
+
+fn add_paper(admin: Admin, edit tx: Tx, new: NewEntry) -> Created<Paper> {
+  added = tx.execute_one<Paper>("""
+    insert into {access.papers_to_change(admin)} (name) values ({new.name})
+    on conflict (name) do nothing returning *
+    """)
+  Created(added else fail error.conflict("There's a paper of that name.", code: "name_taken"))
+}
+
+fn list_inks(_: Employee, paging: Paging) -> Page<Ink> {
+  db.page<Ink>(access.inks(), "id", paging.page())
+}
+
+fn add_ink(admin: Admin, edit tx: Tx, new: NewEntry) -> Created<Ink> {
+  added = tx.execute_one<Ink>("""
+    insert into {access.inks_to_change(admin)} (name) values ({new.name})
+    on conflict (name) do nothing returning *
+    """)
+  Created(added else fail error.conflict("There's an ink of that name.", code: "name_taken"))
+}
