@@ -1,6 +1,7 @@
 // Who is calling, and which rows they may reach. A statement takes each table from one of these
 // functions, so a handler can only write to a table if it holds a caller of the right role.
 
+import error
 import json { Json }
 import keys
 import sql { Row }
@@ -8,6 +9,7 @@ import server/auth
 import server/http { SignedIn, Staff }
 import server/row_ids { Id }
 import server/tables
+import server/verbs { NoDatabase }
 
 // ## Callers
 
@@ -20,6 +22,16 @@ pub Role is Row
 pub type Employee = SignedIn<Text>
 
 pub type Admin = Staff<Text>
+
+pub check Sales {}
+
+pub Sales is verbs.Caller<Text> {
+  checks = ["sales"]
+  fn admit(take by: Employee, _given: (), edit _tx: NoDatabase) -> Sales {
+    if by.role != Int(Role.sales) { fail error.forbidden("Only sales staff may do that.") }
+    Sales {}
+  }
+}
 
 // The first migration adds this account.
 const admin_id: Str = "1"
@@ -81,3 +93,14 @@ pub Inks is row_ids.Table {
 
 pub fn inks() -> sql.Rows<Inks> { Inks.rows().read_only() }
 pub fn inks_to_change(_: Admin) -> sql.Writable<Inks, sql.Everyone> { Inks.rows() }
+
+pub type Customers {}
+Customers is tables.Shared { name = "customer" }
+
+pub Customers is row_ids.Table {
+  Key = Int
+  fn column() -> row_ids.Column { Customers.whole().ids_in("id") }
+}
+
+pub fn customers() -> sql.Rows<Customers> { Customers.rows().read_only() }
+pub fn customers_to_change(_: Sales) -> sql.Writable<Customers, sql.Everyone> { Customers.rows() }

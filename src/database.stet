@@ -29,5 +29,14 @@ pub Migrations is db.Schema {
         create table ink (id bigserial primary key, name text not null unique)
         """,
     ),
+    db.step(
+      "create_customer",
+      """
+        create table customer (
+          id bigserial primary key,
+          name text not null,
+          overrun_limit bigint not null check (overrun_limit between 0 and 1000000000))
+        """,
+    ),
   ]
 }

@@ -12,11 +12,13 @@ import server/http
 import ./access { Role }
 import ./accounts
 import ./catalog
+import ./customers
 import ./database
 
 fn add_routes(edit router: http.Router<Text>) {
   accounts.add_routes(edit router)
   catalog.add_routes(edit router)
+  customers.add_routes(edit router)
   router.health("/healthz", () => true)
 }
 

@@ -29,3 +29,8 @@ pub fn hire(name: Str, role: Str) -> TestClient {
     .int_at("id")
   with_token(name, admin().post("/accounts/{id}/token", "").text_at("token"))
 }
+
+pub fn add_customer(sales: TestClient, overrun_limit: Int) -> Int {
+  body = json.object().put("name", "Acme").put("overrun_limit", overrun_limit).finish()
+  sales.post("/customers", body).int_at("id")
+}
