@@ -104,3 +104,18 @@ pub Customers is row_ids.Table {
 
 pub fn customers() -> sql.Rows<Customers> { Customers.rows().read_only() }
 pub fn customers_to_change(_: Sales) -> sql.Writable<Customers, sql.Everyone> { Customers.rows() }
+
+pub type Jobs {}
+
+Jobs is tables.Shared {
+  name = "job"
+  fixed = ["customer_id", "quantity", "paper_id", "ink_ids"]
+}
+
+pub Jobs is row_ids.Table {
+  Key = Int
+  fn column() -> row_ids.Column { Jobs.whole().ids_in("id") }
+}
+
+pub fn jobs() -> sql.Rows<Jobs> { Jobs.rows().read_only() }
+pub fn jobs_to_order(_: Sales) -> sql.Writable<Jobs, sql.Everyone> { Jobs.rows() }

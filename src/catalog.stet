@@ -43,3 +43,27 @@ fn add_ink(admin: Admin, edit tx: Tx, new: NewEntry) -> Created<Ink> {
     """)
   Created(added else fail error.conflict("There's an ink of that name.", code: "name_taken"))
 }
+
+// The inks that a request names, in any order.
+pub type InkChoice = List<Int> where 1 <= it.size <= 32, "must have 1 to 32 inks"
+
+// What a press is loaded with. The inks are in ascending order with no repeats, so two setups are
+// equal if they have the same paper and the same inks.
+pub data Setup { paper_id: Int, ink_ids: List<Int> }
+pub Setup is Row
+
+// Fails with 400 unless the paper and the inks are all in the catalog.
+pub fn find_setup(edit tx: Tx, paper_id: Int, inks: InkChoice) -> Setup {
+  _ = error.check_field(
+    "paper_id",
+    tx.find<Paper>(access.papers(), paper_id),
+    "isn't a known paper",
+  )
+
+  ink_ids = tx.all<Int>("select id from {access.inks()} where id = any({inks}) order by id")
+  if not inks.all(id => ink_ids.has(id)) {
+    fail error.with_field(error.bad_request("ink_ids has an unknown ink"), "ink_ids")
+  }
+
+  Setup { paper_id, ink_ids }
+}

@@ -38,5 +38,19 @@ pub Migrations is db.Schema {
           overrun_limit bigint not null check (overrun_limit between 0 and 1000000000))
         """,
     ),
+    // A job's inks are kept in ascending order, so that the same inks are equal arrays.
+    db.step(
+      "create_job",
+      """
+        create table job (
+          id bigserial primary key,
+          customer_id bigint not null references customer,
+          title text not null,
+          quantity bigint not null check (quantity between 1 and 1000000000),
+          paper_id bigint not null references paper,
+          ink_ids bigint[] not null check (cardinality(ink_ids) > 0));
+        create index job_by_customer on job (customer_id, id)
+        """,
+    ),
   ]
 }

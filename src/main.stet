@@ -14,11 +14,13 @@ import ./accounts
 import ./catalog
 import ./customers
 import ./database
+import ./jobs
 
 fn add_routes(edit router: http.Router<Text>) {
   accounts.add_routes(edit router)
   catalog.add_routes(edit router)
   customers.add_routes(edit router)
+  jobs.add_routes(edit router)
   router.health("/healthz", () => true)
 }
 

@@ -3,7 +3,7 @@
 import json
 import keys { FakeKeys }
 import server/db { Schema }
-import server/scenarios { TestClient, as_user }
+import server/scenarios { Reply, TestClient, as_user }
 import server/test_db
 import ./database
 import ./main
@@ -33,4 +33,31 @@ pub fn hire(name: Str, role: Str) -> TestClient {
 pub fn add_customer(sales: TestClient, overrun_limit: Int) -> Int {
   body = json.object().put("name", "Acme").put("overrun_limit", overrun_limit).finish()
   sales.post("/customers", body).int_at("id")
+}
+
+// Adds papers 1 and 2, and inks 1 to 3.
+pub fn stock_catalog() {
+  for paper in ["Silk", "Kraft"] {
+    _ = admin().post("/papers", json.object().put("name", paper).finish())
+  }
+
+  for ink in ["Black", "Red", "Gold"] {
+    _ = admin().post("/inks", json.object().put("name", ink).finish())
+  }
+}
+
+pub fn order(
+  sales: TestClient,
+  customer_id: Int,
+  quantity: Int,
+  paper_id: Int = 1,
+  ink_ids: [Int] = [1, 2],
+) -> Reply {
+  body = json.object()
+    .put("customer_id", customer_id)
+    .put("title", "Cards")
+    .put("quantity", quantity)
+    .put("paper_id", paper_id)
+    .put("ink_ids", ink_ids)
+  sales.post("/jobs", body.finish())
 }

@@ -1,0 +1,65 @@
+// Sales staff enter orders. Each is a job, which waits for a planner to put it on a sheet.
+import error
+import json { Json }
+import sql { Row }
+import server/db { Page, Tx }
+import server/http { Created }
+import server/row
+import server/row_ids { Id }
+import server/verbs { Verbs }
+import ./access { Employee, Jobs, Sales }
+import ./catalog { InkChoice }
+import ./fields { Name, Paging }
+import ./runs { Quantity }
+
+pub fn add_routes(edit router: http.Router<Text>) {
+  router.read("GET /jobs", list_jobs)
+  router.query("GET /jobs/:id", show_job)
+  router.change("POST /jobs", add_job)
+  router.change("DELETE /jobs/:id", cancel_job)
+}
+
+data Job is Json, Row {
+  id: Id<Jobs>,
+  customer_id: Int,
+  title: Text,
+  quantity: Quantity,
+  paper_id: Int,
+  ink_ids: List<Int>,
+}
+
+data Filter is http.Query { customer_id: Int? = none }
+
+fn list_jobs(_: Employee, filter: Filter, paging: Paging) -> Page<Job> {
+  var rows = access.jobs()
+  if filter.customer_id is some(id) { rows = rows.where("customer_id = {id}") }
+  db.page<Job>(rows, "id", paging.page())
+}
+
+fn show_job(_: Employee, edit tx: Tx, id: Int) -> Job {
+  error.found(tx.find<Job>(access.jobs(), id))
+}
+
+data NewJob is Json {
+  customer_id: Int,
+  title: Name,
+  quantity: Quantity,
+  paper_id: Int,
+  ink_ids: InkChoice,
+}
+
+fn add_job(sales: Sales, edit tx: Tx, new: NewJob) -> Created<Job> {
+  customer = tx.one<Int>("select id from {access.customers()} where id = {new.customer_id}")
+  customer_id = error.check_field("customer_id", customer, "isn't a known customer")
+  setup = catalog.find_setup(edit tx, new.paper_id, new.ink_ids)
+
+  Created(row.required(tx.execute_one<Job>("""
+    insert into {access.jobs_to_order(sales)} (customer_id, title, quantity, paper_id, ink_ids)
+    values ({customer_id}, {new.title}, {new.quantity}, {setup.paper_id}, {setup.ink_ids}::int8[])
+    returning *
+    """)))
+}
+
+fn cancel_job(sales: Sales, edit tx: Tx, id: Int) {
+  tx.must_change("delete from {access.jobs_to_order(sales)} where id = {id}")
+}

@@ -1,0 +1,64 @@
+import keys
+import server/scenarios { TestClient }
+import ./shop { hire, order }
+
+with scenarios
+with Keys, keys.KeyChecks = shop.secrets()
+
+// The scene is given someone in sales, and has customer 1.
+fn with_customer(scene: fn(TestClient)) {
+  shop.with_server(() => {
+    shop.stock_catalog()
+    ann = hire("ann", "sales")
+    _ = shop.add_customer(ann, 50)
+    scene(ann)
+  })
+}
+
+test "an order is kept with its inks in order, each once" {
+  with_customer(ann => {
+    expect order(ann, 1, 500, ink_ids: [3, 1, 3]).status() == 201
+    expect ann.get("/jobs/1").body
+      == `{"id":1,"customer_id":1,"title":"Cards","quantity":500,"paper_id":1,"ink_ids":[1,3]}`
+  })
+}
+
+test "a bad order names the field at fault" {
+  with_customer(ann => {
+    expect order(ann, 9, 500).text_at("field") == "customer_id"
+    expect order(ann, 1, 0).text_at("field") == "quantity"
+    expect order(ann, 1, 500, paper_id: 9).text_at("field") == "paper_id"
+    expect order(ann, 1, 500, ink_ids: [1, 9]).text_at("field") == "ink_ids"
+    expect order(ann, 1, 500, ink_ids: []).text_at("field") == "ink_ids"
+    expect ann.get("/jobs").int_at("items.size") == 0
+  })
+}
+
+test "jobs are listed by customer, until they're canceled" {
+  with_customer(ann => {
+    _ = order(ann, 1, 500)
+    id = order(ann, shop.add_customer(ann, 0), 200).int_at("id")
+    expect ann.get("/jobs?customer_id=2").int_at("items.0.id") == id
+    expect ann.delete("/jobs/{id}").status() == 204
+    expect ann.delete("/jobs/{id}").status() == 404
+    expect ann.get("/jobs").int_at("items.size") == 1
+  })
+}
+
+test "only sales staff enter and cancel orders" {
+  with_customer(ann => {
+    id = order(ann, 1, 500).int_at("id")
+    other = hire("pat", each("planner", "admin"))
+    expect order(other, 1, 500).status() == 403
+    expect other.delete("/jobs/{id}").status() == 403
+  })
+}
+
+test "a retry doesn't order twice, even if a reply is lost" {
+  with_customer(ann => {
+    retrying = ann.with_header("idempotency-key", "k")
+    _ = simulate(only: [:lost_reply], () => order(retrying, 1, 500))
+    expect order(retrying, 1, 500).status() == 201
+    expect ann.get("/jobs").int_at("items.size") == 1
+  })
+}
