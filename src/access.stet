@@ -33,6 +33,16 @@ pub Sales is verbs.Caller<Text> {
   }
 }
 
+pub check Planner {}
+
+pub Planner is verbs.Caller<Text> {
+  checks = ["planner"]
+  fn admit(take by: Employee, _given: (), edit _tx: NoDatabase) -> Planner {
+    if by.role != Int(Role.planner) { fail error.forbidden("Only planners may do that.") }
+    Planner {}
+  }
+}
+
 // The first migration adds this account.
 const admin_id: Str = "1"
 
@@ -119,3 +129,14 @@ pub Jobs is row_ids.Table {
 
 pub fn jobs() -> sql.Rows<Jobs> { Jobs.rows().read_only() }
 pub fn jobs_to_order(_: Sales) -> sql.Writable<Jobs, sql.Everyone> { Jobs.rows() }
+pub fn jobs_to_place(_: Planner) -> sql.Writable<Jobs, sql.Everyone> { Jobs.rows() }
+
+pub type Sheets {}
+
+Sheets is tables.Shared {
+  name = "sheet"
+  fixed = ["paper_id", "ink_ids", "slots"]
+}
+
+pub fn sheets() -> sql.Rows<Sheets> { Sheets.rows().read_only() }
+pub fn sheets_to_change(_: Planner) -> sql.Writable<Sheets, sql.Everyone> { Sheets.rows() }

@@ -52,5 +52,28 @@ pub Migrations is db.Schema {
         create index job_by_customer on job (customer_id, id)
         """,
     ),
+    // A job has one `sheet_id`, so it can't be on two sheets. Its foreign key takes in the paper
+    // and the inks, so it can only be on a sheet that has the same.
+    db.step(
+      "create_sheet",
+      """
+        create table sheet (
+          id bigserial primary key,
+          version bigint not null default 1,
+          paper_id bigint not null references paper,
+          ink_ids bigint[] not null check (cardinality(ink_ids) > 0),
+          slots bigint not null check (slots between 1 and 1000),
+          spoilage_percent numeric(4, 2) not null check (spoilage_percent between 0 and 99.99),
+          run_length bigint not null default 0 check (run_length >= 0),
+          unique (id, paper_id, ink_ids));
+        alter table job
+          add sheet_id bigint,
+          add slots bigint check (slots between 1 and 1000),
+          add check ((sheet_id is null) = (slots is null)),
+          add constraint job_matches_sheet foreign key (sheet_id, paper_id, ink_ids)
+            references sheet (id, paper_id, ink_ids);
+        create index job_by_sheet on job (sheet_id, id)
+        """,
+    ),
   ]
 }

@@ -19,20 +19,29 @@ pub fn add_routes(edit router: http.Router<Text>) {
   router.change("DELETE /jobs/:id", cancel_job)
 }
 
-data Job is Json, Row {
+// `sheet_id` and `slots` are none while it's waiting.
+data Job is Row {
   id: Id<Jobs>,
   customer_id: Int,
   title: Text,
   quantity: Quantity,
   paper_id: Int,
   ink_ids: List<Int>,
+  sheet_id: Int?,
+  slots: Int?,
 }
 
-data Filter is http.Query { customer_id: Int? = none }
+Job is Json { writes_null = true }
+
+data Filter is http.Query { customer_id: Int? = none, waiting: Bool? = none }
 
 fn list_jobs(_: Employee, filter: Filter, paging: Paging) -> Page<Job> {
   var rows = access.jobs()
   if filter.customer_id is some(id) { rows = rows.where("customer_id = {id}") }
+  if filter.waiting is some(is_waiting) {
+    rows = rows.where(if is_waiting { "sheet_id is null" } else { "sheet_id is not null" })
+  }
+
   db.page<Job>(rows, "id", paging.page())
 }
 
@@ -61,5 +70,9 @@ fn add_job(sales: Sales, edit tx: Tx, new: NewJob) -> Created<Job> {
 }
 
 fn cancel_job(sales: Sales, edit tx: Tx, id: Int) {
+  if error.found(tx.find<Job>(access.jobs(), id)).sheet_id is some(sheet_id) {
+    fail error.conflict("The job is on sheet {sheet_id}.", code: "job_committed")
+  }
+
   tx.must_change("delete from {access.jobs_to_order(sales)} where id = {id}")
 }

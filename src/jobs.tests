@@ -19,7 +19,8 @@ test "an order is kept with its inks in order, each once" {
   with_customer(ann => {
     expect order(ann, 1, 500, ink_ids: [3, 1, 3]).status() == 201
     expect ann.get("/jobs/1").body
-      == `{"id":1,"customer_id":1,"title":"Cards","quantity":500,"paper_id":1,"ink_ids":[1,3]}`
+      == `{"id":1,"customer_id":1,"title":"Cards","quantity":500,"paper_id":1,"ink_ids":[1,3],`
+        + `"sheet_id":null,"slots":null}`
   })
 }
 

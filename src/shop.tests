@@ -61,3 +61,39 @@ pub fn order(
     .put("ink_ids", ink_ids)
   sales.post("/jobs", body.finish())
 }
+
+pub data Shop { sales: TestClient, planner: TestClient }
+
+pub fn with_shop(scene: fn(Shop)) {
+  with_server(() => {
+    stock_catalog()
+    scene(Shop { sales: hire("ann", "sales"), planner: hire("pat", "planner") })
+  })
+}
+
+// Adds an order for a new customer, and returns the job's id.
+pub fn Shop.job(self, quantity: Int, overrun_limit: Int) -> Int {
+  order(@sales, add_customer(@sales, overrun_limit), quantity).int_at("id")
+}
+
+pub type Percent = Decimal(2)
+data Share is json.Json { job_id: Int, slots: Int }
+
+// `jobs` has each job's id, and how many slots it gets.
+fn plan_of(jobs: [(Int, Int)], spoilage: Percent) -> json.Writer {
+  json.object()
+    .put("spoilage_percent", spoilage)
+    .put("jobs", jobs.map(((job_id, slots)) => Share { job_id, slots }))
+}
+
+// The sheet has `order`'s usual paper and inks.
+pub fn gang(planner: TestClient, slots: Int, jobs: [(Int, Int)], spoilage: Percent = 0) -> Reply {
+  ink_ids: List<Int> = [2, 1]
+  body = plan_of(jobs, spoilage).put("paper_id", 1).put("ink_ids", ink_ids).put("slots", slots)
+  planner.post("/sheets", body.finish())
+}
+
+// The ids of the jobs that a reply lists.
+pub fn job_ids(reply: Reply, list: Str = "jobs") -> List<Int> {
+  List.filled_by(reply.int_at("{list}.size"), at => reply.int_at("{list}.{at}.job_id"))
+}

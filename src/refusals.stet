@@ -1,0 +1,58 @@
+// Refusals that name the jobs at fault. They're ordinary errors with a list attached, which
+// `respond` adds to the reply.
+import error
+import json { Json }
+import server/http
+import ./plans { Placement, Refusal, Sheet }
+import ./runs
+
+// In a conflict over the run length, a job also has the range that would suit it, if there's one.
+data NamedJob is Json { job_id: Int, shortest_run: Int? = none, longest_run: Int? = none }
+data Body is Json { error: Text, code: Text, jobs: List<NamedJob> }
+
+const jobs_attachment: Str = "jobs"
+
+fn with_jobs(take e: error.Error, jobs: [NamedJob]) -> error.Error {
+  error.with_attachment(e, jobs_attachment, json.encode(jobs).into_bytes())
+}
+
+pub fn naming(take e: error.Error, job_ids: [Int]) -> error.Error {
+  with_jobs(e, job_ids.map(job_id => NamedJob { job_id }))
+}
+
+pub fn of_plan(refusal: Refusal, sheet: Sheet) -> error.Error {
+  match refusal {
+    :taken(named) => naming(
+      error.conflict("These jobs are committed to another sheet.", code: "job_committed"),
+      named.map(placed => placed.job.id),
+    )
+    :mismatched(named) => naming(
+      error.new(422, "These jobs don't have the sheet's paper and inks.", code: "mismatch"),
+      named.map(placed => placed.job.id),
+    )
+    :too_many_slots =>
+      error.new(422, "The sheet only has {sheet.slots} slots.", code: "too_many_slots")
+    :no_run_length(named) => with_jobs(
+      error.new(
+        422,
+        "No run length covers these jobs within their overrun limits.",
+        code: "no_run_length",
+      ),
+      named.map(placed => with_range(placed, sheet)),
+    )
+  }
+}
+
+fn with_range(placed: Placement, sheet: Sheet) -> NamedJob {
+  window = runs.window(placed.demand(), sheet.spoilage)
+  if window.is_empty() { return NamedJob { job_id: placed.job.id } }
+  NamedJob { job_id: placed.job.id, shortest_run: window.shortest, longest_run: window.longest }
+}
+
+// Makes the response for every failure.
+pub fn respond(request: http.Request, e: error.Error) -> http.Response {
+  attached = e.attachments().first_where(each => each.0 == jobs_attachment)
+    else return http.json_errors(request, e)
+  jobs = json.decode<List<NamedJob>>(attached.1) catch _ { panic("with_jobs wrote it") }
+  http.json(e.status, json.encode(Body { error: e.public_message(), code: e.client_code(), jobs }))
+}

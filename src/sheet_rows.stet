@@ -1,0 +1,44 @@
+// Reads a sheet and its jobs from the database, in the form that plans.stet takes.
+import error
+import json { Json }
+import sql { Row }
+import server/db { Tx }
+import ./access
+import ./catalog { Setup }
+import ./plans { Job, Placement }
+import ./runs { RunLength, Slots, Spoilage }
+
+pub data SheetRow is Json, Row {
+  id: Int,
+  version: Int,
+  paper_id: Int,
+  ink_ids: List<Int>,
+  slots: Slots,
+  spoilage_percent: Spoilage,
+  run_length: RunLength,
+}
+
+pub fn SheetRow.sheet(self) -> plans.Sheet {
+  setup = Setup { paper_id: @paper_id, ink_ids: @ink_ids }
+  plans.Sheet { id: @id, setup, slots: @slots, spoilage: @spoilage_percent }
+}
+
+pub fn find(edit tx: Tx, id: Int) -> SheetRow {
+  error.found(tx.find<SheetRow>(access.sheets(), id))
+}
+
+// Each job with its customer's overrun limit.
+pub fn jobs() -> sql.Rows<Job> {
+  """
+    select job.id, paper_id, ink_ids, quantity, overrun_limit, sheet_id
+    from {access.jobs()} join {access.customers()} on customer.id = job.customer_id
+    """
+}
+
+pub fn placements(edit tx: Tx, sheet_id: Int) -> List<Placement> {
+  tx.all<Placement>("""
+    select job.*, overrun_limit
+    from {access.jobs()} join {access.customers()} on customer.id = job.customer_id
+    where sheet_id = {sheet_id} order by job.id
+    """)
+}

@@ -1,0 +1,112 @@
+// Planners put jobs on sheets. Saving a plan commits its jobs to that sheet.
+import error
+import format { Flat }
+import json { Json }
+import server/db { Page, Tx }
+import server/http { Created }
+import server/row
+import server/verbs { Verbs }
+import ./access { Employee, Planner }
+import ./catalog { InkChoice }
+import ./fields { Paging }
+import ./plans { Job, Placement }
+import ./refusals
+import ./runs { Slots, Spoilage }
+import ./sheet_rows { SheetRow }
+
+pub fn add_routes(edit router: http.Router<Text>) {
+  router.read("GET /sheets", list_sheets)
+  router.query("GET /sheets/:id", show_sheet)
+  router.change("POST /sheets", add_sheet)
+}
+
+// ## Reading
+
+data JobOnSheet is Json { job_id: Int, slots: Slots, copies: Int, overrun: Int }
+data SheetView is Json { sheet: Flat<SheetRow>, empty_slots: Int, jobs: List<JobOnSheet> }
+
+fn view(edit tx: Tx, id: Int) -> SheetView {
+  sheet = sheet_rows.find(edit tx, id)
+  jobs = sheet_rows.placements(edit tx, id).map(placed => {
+    copies = runs.copies(sheet.run_length, sheet.spoilage_percent, placed.slots)
+    JobOnSheet {
+      job_id: placed.job.id,
+      slots: placed.slots,
+      copies,
+      overrun: copies - placed.job.quantity,
+    }
+  })
+
+  SheetView { empty_slots: sheet.slots - jobs.sum(job => job.slots), sheet: Flat(sheet), jobs }
+}
+
+fn list_sheets(_: Employee, paging: Paging) -> Page<SheetRow> {
+  db.page<SheetRow>(access.sheets(), "id", paging.page())
+}
+
+fn show_sheet(_: Employee, edit tx: Tx, id: Int) -> SheetView { view(edit tx, id) }
+
+// ## Planning
+
+data Share is Json { job_id: Int, slots: Slots }
+type Shares = List<Share> where it.size <= 1000
+
+data NewSheet is Json {
+  paper_id: Int,
+  ink_ids: InkChoice,
+  slots: Slots,
+  spoilage_percent: Spoilage,
+  jobs: Shares = [],
+}
+
+fn add_sheet(planner: Planner, edit tx: Tx, new: NewSheet) -> Created<SheetView> {
+  setup = catalog.find_setup(edit tx, new.paper_id, new.ink_ids)
+  added = row.required(tx.execute_one<SheetRow>("""
+    insert into {access.sheets_to_change(planner)} (paper_id, ink_ids, slots, spoilage_percent)
+    values ({setup.paper_id}, {setup.ink_ids}::int8[], {new.slots}, {new.spoilage_percent})
+    returning *
+    """))
+
+  commit_plan(edit tx, planner, added.sheet(), new.jobs)
+  Created(view(edit tx, added.id))
+}
+
+fn find_placements(edit tx: Tx, shares: Shares) -> List<Placement> {
+  ids = shares.map(share => share.job_id)
+  if Set.of(ids).size < ids.size {
+    fail error.with_field(error.bad_request("A job is listed twice."), "jobs")
+  }
+
+  jobs = Map.of(
+    tx.all<Job>("select * from {sheet_rows.jobs()} where id = any({ids})"),
+    job => (job.id, job),
+  )
+  shares.map(share => {
+    job = jobs.get(share.job_id) else fail refusals.naming(
+      error.bad_request("These jobs don't exist.", code: "unknown_job"),
+      ids.filter(id => not jobs.has(id)),
+    )
+    Placement { job, slots: share.slots }
+  })
+}
+
+// Puts the jobs on the sheet and sets its run length, unless the plan is refused. Transactions are
+// serializable, so of two planners who both see a job waiting, one is run again and sees it taken.
+fn commit_plan(edit tx: Tx, planner: Planner, sheet: plans.Sheet, shares: Shares) {
+  placements = find_placements(edit tx, shares)
+  run_length = plans.run_length(sheet, placements) catch refusal {
+    fail refusals.of_plan(refusal, sheet)
+  }
+
+  ids = placements.map(placed => placed.job.id)
+  slots = placements.map(placed => Int(placed.slots))
+  tx.execute("""
+    update {access.jobs_to_place(planner)}
+    set sheet_id = {sheet.id}, slots = ({slots}::int8[])[array_position({ids}::int8[], job.id)]
+    where id = any({ids})
+    """)
+  tx.must_change("""
+    update {access.sheets_to_change(planner)}
+    set spoilage_percent = {sheet.spoilage}, run_length = {run_length} where id = {sheet.id}
+    """)
+}

@@ -1,0 +1,75 @@
+import keys
+import tasks
+import server/scenarios
+import ./shop { gang, hire, job_ids, order, with_shop }
+
+with scenarios
+with Keys, keys.KeyChecks = shop.secrets()
+
+test "a plan gets its run length, and commits its jobs" {
+  with_shop(staff => {
+    (cards, tags, waiting) = (staff.job(1000, 0), staff.job(450, 50), staff.job(10, 0))
+    added = gang(staff.planner, 8, [(tags, 1), (cards, 2)], spoilage: 5)
+    expect added.status() == 201
+    expect added.int_at("run_length") == 527 and added.int_at("empty_slots") == 5
+    expect added.json_at("jobs.0") == `{"job_id":1,"slots":2,"copies":1000,"overrun":0}`
+    expect added.json_at("jobs.1") == `{"job_id":2,"slots":1,"copies":500,"overrun":50}`
+
+    expect staff.sales.get("/sheets/1").body == added.body
+    expect staff.sales.get("/sheets").int_at("items.0.run_length") == 527
+    expect staff.sales.get("/jobs?waiting=true").int_at("items.0.id") == waiting
+    expect staff.sales.get("/jobs?waiting=false").int_at("items.size") == 2
+    expect staff.sales.delete("/jobs/{cards}").text_at("code") == "job_committed"
+  })
+}
+
+test "a plan that no run suits names the jobs in conflict, and saves nothing" {
+  with_shop(staff => {
+    jobs = [staff.job(100, 10), staff.job(100, 900), staff.job(500, 0)]
+    odd = staff.job(101, 0)
+    refused = gang(staff.planner, 8, [(jobs[0], 1), (jobs[1], 1), (jobs[2], 1), (odd, 2)])
+    expect refused.status() == 422 and refused.text_at("code") == "no_run_length"
+    expect job_ids(refused) == [jobs[0], jobs[2], odd]
+    expect refused.json_at("jobs.0") == `{"job_id":1,"shortest_run":100,"longest_run":110}`
+    expect refused.json_at("jobs.2") == `{"job_id":4}`
+
+    expect staff.planner.get("/sheets").int_at("items.size") == 0
+    expect staff.planner.get("/jobs?waiting=true").int_at("items.size") == 4
+  })
+}
+
+test "jobs on other paper or with other inks are named" {
+  with_shop(staff => {
+    same = staff.job(100, 0)
+    kraft = order(staff.sales, 1, 100, paper_id: 2).int_at("id")
+    gilded = order(staff.sales, 1, 100, ink_ids: [1, 2, 3]).int_at("id")
+    refused = gang(staff.planner, 8, [(same, 1), (kraft, 1), (gilded, 1)])
+    expect refused.text_at("code") == "mismatch" and job_ids(refused) == [kraft, gilded]
+  })
+}
+
+test "a malformed plan is refused" {
+  with_shop(staff => {
+    id = staff.job(100, 0)
+    expect gang(staff.planner, 3, [(id, 4)]).text_at("code") == "too_many_slots"
+    expect gang(staff.planner, 3, [(id, 0)]).status() == 400
+    expect gang(staff.planner, 3, [(id, 1), (id, 1)]).status() == 400
+    expect gang(staff.planner, 3, [(id, 1)], spoilage: 100).status() == 400
+    expect gang(staff.planner, 3, [(id, 1)], spoilage: -0.01).status() == 400
+    expect job_ids(gang(staff.planner, 3, [(8, 1), (id, 1), (9, 1)])) == [8, 9]
+    expect gang(staff.sales, 3, [(id, 1)]).status() == 403
+  })
+}
+
+test "when two planners commit a job at once, one gets it and the other saves nothing" {
+  with_shop(staff => {
+    planners = [staff.planner, hire("bo", "planner")]
+    (wanted, own) = (staff.job(100, 0), [staff.job(100, 0), staff.job(100, 0)])
+    replies = tasks.map_index(2, i => gang(planners[i], 4, [(own[i], 1), (wanted, 1)]))
+    expect replies.map(reply => reply.status()).sorted() == [201, 409]
+    expect replies.all(reply => reply.status() == 201 or job_ids(reply) == [wanted])
+
+    expect staff.planner.get("/sheets").int_at("items.size") == 1
+    expect staff.planner.get("/jobs?waiting=true").int_at("items.size") == 1
+  })
+}
