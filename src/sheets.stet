@@ -18,6 +18,8 @@ pub fn add_routes(edit router: http.Router<Text>) {
   router.read("GET /sheets", list_sheets)
   router.query("GET /sheets/:id", show_sheet)
   router.change("POST /sheets", add_sheet)
+  router.change("PUT /sheets/:id/plan", replan)
+  router.change("DELETE /sheets/:id", discard)
 }
 
 // ## Reading
@@ -69,6 +71,45 @@ fn add_sheet(planner: Planner, edit tx: Tx, new: NewSheet) -> Created<SheetView>
 
   commit_plan(edit tx, planner, added.sheet(), new.jobs)
   Created(view(edit tx, added.id))
+}
+
+data NewPlan is Json { version: Int, spoilage_percent: Spoilage, jobs: Shares }
+
+// Jobs that the new plan leaves out go back to waiting.
+fn replan(planner: Planner, edit tx: Tx, id: Int, new: NewPlan) -> SheetView {
+  current = sheet_rows.find(edit tx, id)
+  start_next_version(edit tx, planner, current, new.version)
+  release_jobs(edit tx, planner, id)
+  commit_plan(
+    edit tx,
+    planner,
+    plans.Sheet { ..current.sheet(), spoilage: new.spoilage_percent },
+    new.jobs,
+  )
+  view(edit tx, id)
+}
+
+fn discard(planner: Planner, edit tx: Tx, id: Int) {
+  release_jobs(edit tx, planner, id)
+  tx.must_change("delete from {access.sheets_to_change(planner)} where id = {id}")
+}
+
+// A planner says which version they saw, so that they can't undo another's work without knowing.
+fn start_next_version(edit tx: Tx, planner: Planner, sheet: SheetRow, seen: Int) {
+  if seen != sheet.version {
+    fail error.conflict("The sheet is at version {sheet.version}.", code: "stale_version")
+  }
+
+  tx.must_change(
+    "update {access.sheets_to_change(planner)} set version = version + 1 where id = {sheet.id}"
+  )
+}
+
+fn release_jobs(edit tx: Tx, planner: Planner, sheet_id: Int) {
+  tx.execute("""
+    update {access.jobs_to_place(planner)} set sheet_id = null, slots = null
+    where sheet_id = {sheet_id}
+    """)
 }
 
 fn find_placements(edit tx: Tx, shares: Shares) -> List<Placement> {

@@ -1,7 +1,7 @@
 import keys
 import tasks
 import server/scenarios
-import ./shop { gang, hire, job_ids, order, with_shop }
+import ./shop { gang, hire, job_ids, order, regang, with_shop }
 
 with scenarios
 with Keys, keys.KeyChecks = shop.secrets()
@@ -71,5 +71,53 @@ test "when two planners commit a job at once, one gets it and the other saves no
 
     expect staff.planner.get("/sheets").int_at("items.size") == 1
     expect staff.planner.get("/jobs?waiting=true").int_at("items.size") == 1
+  })
+}
+
+test "a new plan replaces the last, and frees the jobs that it leaves out" {
+  with_shop(staff => {
+    (kept, dropped, added) = (staff.job(100, 0), staff.job(100, 0), staff.job(50, 0))
+    _ = gang(staff.planner, 4, [(kept, 1), (dropped, 1)])
+    changed = regang(staff.planner, 1, 1, [(kept, 2), (added, 1)], spoilage: 50)
+    expect changed.int_at("run_length") == 100 and changed.int_at("version") == 2
+    expect job_ids(changed) == [kept, added]
+    expect gang(staff.planner, 1, [(dropped, 1)]).status() == 201
+  })
+}
+
+test "a refused plan leaves the last one as it was" {
+  with_shop(staff => {
+    (small, large, elsewhere) = (staff.job(100, 0), staff.job(500, 0), staff.job(100, 0))
+    before = gang(staff.planner, 4, [(small, 1)]).body
+    _ = gang(staff.planner, 4, [(elsewhere, 1)])
+
+    expect regang(staff.planner, 1, 1, [(small, 1), (large, 1)]).text_at("code") == "no_run_length"
+    expect regang(staff.planner, 1, 1, [(elsewhere, 1)]).text_at("code") == "job_committed"
+    expect regang(staff.planner, 1, 2, []).text_at("code") == "stale_version"
+    expect regang(staff.planner, 9, 1, []).status() == 404
+    expect regang(staff.sales, 1, 1, []).status() == 403
+    expect staff.planner.get("/sheets/1").body == before
+  })
+}
+
+test "when two planners change a sheet at once, neither's work is lost unnoticed" {
+  with_shop(staff => {
+    planners = [staff.planner, hire("bo", "planner")]
+    jobs = [staff.job(100, 0), staff.job(200, 0)]
+    _ = gang(staff.planner, 4, [])
+    replies = tasks.map_index(2, i => regang(planners[i], 1, 1, [(jobs[i], 1)]))
+    expect replies.map(reply => reply.status()).sorted() == [200, 409]
+    expect replies.any(reply => reply.body == staff.planner.get("/sheets/1").body)
+  })
+}
+
+test "discarding a sheet frees its jobs" {
+  with_shop(staff => {
+    id = staff.job(100, 0)
+    _ = gang(staff.planner, 4, [(id, 1)])
+    expect staff.sales.delete("/sheets/1").status() == 403
+    expect staff.planner.delete("/sheets/1").status() == 204
+    expect staff.planner.delete("/sheets/1").status() == 404
+    expect gang(staff.planner, 4, [(id, 1)]).status() == 201
   })
 }

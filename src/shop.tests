@@ -93,6 +93,16 @@ pub fn gang(planner: TestClient, slots: Int, jobs: [(Int, Int)], spoilage: Perce
   planner.post("/sheets", body.finish())
 }
 
+pub fn regang(
+  planner: TestClient,
+  sheet_id: Int,
+  version: Int,
+  jobs: [(Int, Int)],
+  spoilage: Percent = 0,
+) -> Reply {
+  planner.put("/sheets/{sheet_id}/plan", plan_of(jobs, spoilage).put("version", version).finish())
+}
+
 // The ids of the jobs that a reply lists.
 pub fn job_ids(reply: Reply, list: Str = "jobs") -> List<Int> {
   List.filled_by(reply.int_at("{list}.size"), at => reply.int_at("{list}.{at}.job_id"))
