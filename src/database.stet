@@ -75,5 +75,9 @@ pub Migrations is db.Schema {
         create index job_by_sheet on job (sheet_id, id)
         """,
     ),
+    db.step(
+      "add_sheet_is_printed",
+      "alter table sheet add is_printed boolean not null default false",
+    ),
   ]
 }

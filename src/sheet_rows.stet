@@ -11,6 +11,7 @@ import ./runs { RunLength, Slots, Spoilage }
 pub data SheetRow is Json, Row {
   id: Int,
   version: Int,
+  is_printed: Bool,
   paper_id: Int,
   ink_ids: List<Int>,
   slots: Slots,
@@ -25,6 +26,16 @@ pub fn SheetRow.sheet(self) -> plans.Sheet {
 
 pub fn find(edit tx: Tx, id: Int) -> SheetRow {
   error.found(tx.find<SheetRow>(access.sheets(), id))
+}
+
+// A printed sheet is final, so it can't be changed or filled.
+pub fn find_unprinted(edit tx: Tx, id: Int) -> SheetRow {
+  sheet = find(edit tx, id)
+  if sheet.is_printed {
+    fail error.conflict("The sheet has been printed.", code: "sheet_printed")
+  }
+
+  sheet
 }
 
 // Each job with its customer's overrun limit.

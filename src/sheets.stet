@@ -19,6 +19,7 @@ pub fn add_routes(edit router: http.Router<Text>) {
   router.query("GET /sheets/:id", show_sheet)
   router.change("POST /sheets", add_sheet)
   router.change("PUT /sheets/:id/plan", replan)
+  router.change("POST /sheets/:id/print", mark_printed)
   router.change("DELETE /sheets/:id", discard)
 }
 
@@ -77,7 +78,7 @@ data NewPlan is Json { version: Int, spoilage_percent: Spoilage, jobs: Shares }
 
 // Jobs that the new plan leaves out go back to waiting.
 fn replan(planner: Planner, edit tx: Tx, id: Int, new: NewPlan) -> SheetView {
-  current = sheet_rows.find(edit tx, id)
+  current = sheet_rows.find_unprinted(edit tx, id)
   start_next_version(edit tx, planner, current, new.version)
   release_jobs(edit tx, planner, id)
   commit_plan(
@@ -89,7 +90,21 @@ fn replan(planner: Planner, edit tx: Tx, id: Int, new: NewPlan) -> SheetView {
   view(edit tx, id)
 }
 
+data Seen is Json { version: Int }
+
+fn mark_printed(planner: Planner, edit tx: Tx, id: Int, seen: Seen) -> SheetView {
+  sheet = sheet_rows.find_unprinted(edit tx, id)
+  start_next_version(edit tx, planner, sheet, seen.version)
+  if sheet.run_length == 0 {
+    fail error.conflict("The sheet has no jobs.", code: "sheet_empty")
+  }
+
+  tx.must_change("update {access.sheets_to_change(planner)} set is_printed = true where id = {id}")
+  view(edit tx, id)
+}
+
 fn discard(planner: Planner, edit tx: Tx, id: Int) {
+  _ = sheet_rows.find_unprinted(edit tx, id)
   release_jobs(edit tx, planner, id)
   tx.must_change("delete from {access.sheets_to_change(planner)} where id = {id}")
 }

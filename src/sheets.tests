@@ -121,3 +121,28 @@ test "discarding a sheet frees its jobs" {
     expect gang(staff.planner, 4, [(id, 1)]).status() == 201
   })
 }
+
+test "a printed sheet keeps its jobs for good" {
+  with_shop(staff => {
+    id = staff.job(100, 0)
+    _ = gang(staff.planner, 4, [(id, 1)])
+    expect shop.print(staff.planner, 1, 1).json_at("is_printed") == "true"
+
+    expect shop.print(staff.planner, 1, 2).text_at("code") == "sheet_printed"
+    expect regang(staff.planner, 1, 2, []).text_at("code") == "sheet_printed"
+    expect staff.planner.delete("/sheets/1").text_at("code") == "sheet_printed"
+    expect gang(staff.planner, 4, [(id, 1)]).text_at("code") == "job_committed"
+  })
+}
+
+test "a planner only prints the plan that they saw, and only if it has jobs" {
+  with_shop(staff => {
+    _ = gang(staff.planner, 4, [])
+    expect shop.print(staff.planner, 1, 1).text_at("code") == "sheet_empty"
+
+    _ = regang(staff.planner, 1, 1, [(staff.job(100, 0), 1)])
+    expect shop.print(staff.planner, 1, 1).text_at("code") == "stale_version"
+    expect shop.print(staff.sales, 1, 2).status() == 403
+    expect shop.print(staff.planner, 1, 2).status() == 200
+  })
+}

@@ -103,6 +103,10 @@ pub fn regang(
   planner.put("/sheets/{sheet_id}/plan", plan_of(jobs, spoilage).put("version", version).finish())
 }
 
+pub fn print(planner: TestClient, sheet_id: Int, version: Int) -> Reply {
+  planner.post("/sheets/{sheet_id}/print", json.object().put("version", version).finish())
+}
+
 // The ids of the jobs that a reply lists.
 pub fn job_ids(reply: Reply, list: Str = "jobs") -> List<Int> {
   List.filled_by(reply.int_at("{list}.size"), at => reply.int_at("{list}.{at}.job_id"))
