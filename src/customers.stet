@@ -9,7 +9,8 @@ import server/row_ids { Id }
 import server/verbs { Verbs }
 import ./access { Customers, Employee, Sales }
 import ./fields { Name, Paging }
-import ./runs { OverrunLimit }
+import ./refusals
+import ./runs { OverrunLimit, Quantity, RunLength, Slots, Spoilage }
 
 pub fn add_routes(edit router: http.Router<Text>) {
   router.read("GET /customers", list_customers)
@@ -39,8 +40,39 @@ fn add_customer(sales: Sales, edit tx: Tx, new: Details) -> Created<Customer> {
 fn change_customer(sales: Sales, edit tx: Tx, id: Int, patch: http.Patch<Details>) -> Customer {
   current = error.found(tx.one<Details>("select * from {access.customers()} where id = {id}"))
   new = patch.applied_to(current)
+  if new.overrun_limit < current.overrun_limit {
+    check_planned_jobs(edit tx, id, new.overrun_limit)
+  }
+
   row.required(tx.execute_one<Customer>("""
     update {access.customers_to_change(sales)}
     set name = {new.name}, overrun_limit = {new.overrun_limit} where id = {id} returning *
     """))
+}
+
+data PlannedJob is Row {
+  id: Int,
+  quantity: Quantity,
+  slots: Slots,
+  run_length: RunLength,
+  spoilage_percent: Spoilage,
+}
+
+// Fails if a sheet that has yet to be printed would pass this limit. Its run is already the
+// shortest that covers its orders, so only a planner can put that right.
+fn check_planned_jobs(edit tx: Tx, customer_id: Int, limit: OverrunLimit) {
+  planned = tx.all<PlannedJob>("""
+    select job.id, quantity, job.slots, run_length, spoilage_percent
+    from {access.jobs()} join {access.sheets()} on sheet.id = job.sheet_id
+    where customer_id = {customer_id} and not is_printed and job.slots is not null order by job.id
+    """)
+  over = planned.filter(
+    job => runs.copies(job.run_length, job.spoilage_percent, job.slots) > job.quantity + limit
+  )
+  if over.is_empty() { return }
+
+  fail refusals.naming(
+    error.conflict("These jobs are planned with more extra copies than that.", code: "over_limit"),
+    over.map(job => job.id),
+  )
 }

@@ -1,6 +1,7 @@
 import keys
+import tasks
 import server/scenarios
-import ./shop { hire, with_server }
+import ./shop { gang, hire, with_server, with_shop }
 
 with scenarios
 with Keys, keys.KeyChecks = shop.secrets()
@@ -35,5 +36,35 @@ test "other roles can read a limit, but not set one" {
     expect other.post("/customers", `{"name":"Acme","overrun_limit":1}`).status() == 403
     expect other.patch("/customers/{id}", `{"overrun_limit":999}`).status() == 403
     expect other.get("/customers/{id}").int_at("overrun_limit") == 50
+  })
+}
+
+test "a limit can't go below what a sheet will overrun, until that's printed" {
+  with_shop(staff => {
+    (small, large) = (staff.job(100, 50), staff.job(130, 0))
+    _ = gang(staff.planner, 2, [(small, 1), (large, 1)])
+
+    refused = staff.sales.patch("/customers/1", `{"overrun_limit":29}`)
+    expect refused.text_at("code") == "over_limit" and shop.job_ids(refused) == [small]
+    expect staff.sales.patch("/customers/1", `{"overrun_limit":30}`).status() == 200
+
+    _ = shop.print(staff.planner, 1, 1)
+    expect staff.sales.patch("/customers/1", `{"overrun_limit":0}`).status() == 200
+  })
+}
+
+test "when a limit is lowered just as a plan relies on it, only one of them is saved" {
+  with_shop(staff => {
+    (small, large) = (staff.job(100, 50), staff.job(130, 0))
+    first = each(0, 1)
+    statuses = tasks.map_index(2, i => {
+      if i == first {
+        return gang(staff.planner, 2, [(small, 1), (large, 1)]).status()
+      }
+
+      staff.sales.patch("/customers/1", `{"overrun_limit":0}`).status()
+    })
+
+    expect (statuses[first], statuses[1 - first]) is (201, 409) | (422, 200)
   })
 }
