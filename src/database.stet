@@ -1,5 +1,6 @@
 // The tables, and the rules that the database keeps whichever route or program writes to it.
 import server/db
+import server/db_rules
 import server/idempotency_sql
 
 pub type Migrations {}
@@ -78,6 +79,38 @@ pub Migrations is db.Schema {
     db.step(
       "add_sheet_is_printed",
       "alter table sheet add is_printed boolean not null default false",
+    ),
+    // The routes refuse all of the following first, and say why. These hold if a route forgets to.
+    db_rules.always(
+      "sheet_has_room",
+      "sheet",
+      "slots >= (select coalesce(sum(job.slots), 0) from job where job.sheet_id = sheet.id)",
+    ),
+    db_rules.always(
+      "run_suits_job",
+      "job",
+      """
+        not exists (
+          select 1 from sheet, customer
+          where sheet.id = job.sheet_id and customer.id = job.customer_id and not sheet.is_printed
+            and job.slots * div(sheet.run_length * (100 - sheet.spoilage_percent), 100)
+              not between job.quantity and job.quantity + customer.overrun_limit)
+        """,
+    ),
+    db_rules.on_update(
+      "job_is_not_taken_over",
+      "job",
+      "old.sheet_id is null or new.sheet_id is null or new.sheet_id = old.sheet_id",
+    ),
+    db_rules.on_delete("only_waiting_job_is_canceled", "job", "old.sheet_id is null"),
+    db_rules.on_update("printed_sheet_is_final", "sheet", "not old.is_printed"),
+    db_rules.on_update(
+      "printed_jobs_are_final",
+      "job",
+      """
+        not exists (select 1 from sheet where sheet.id = old.sheet_id and sheet.is_printed)
+          and not exists (select 1 from sheet where sheet.id = new.sheet_id and sheet.is_printed)
+        """,
     ),
   ]
 }

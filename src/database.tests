@@ -1,0 +1,74 @@
+// Writes straight to the database, as a faulty route might.
+import keys
+import sql
+import server/db { Db }
+import server/scenarios
+import server/test_db
+import ./shop { gang, with_shop }
+
+with scenarios
+with Keys, keys.KeyChecks = shop.secrets()
+
+// Jobs 1 and 2 are on sheet 1, and job 3 is on sheet 2, which is printed. Job 4 is waiting, and
+// sheet 3 is empty. Any of the jobs would suit any of the sheets.
+fn with_sheets(scene: fn()) {
+  with_shop(staff => {
+    for _ in 0..4 { _ = staff.job(90, 10) }
+    _ = gang(staff.planner, 2, [(1, 1), (2, 1)], spoilage: 10)
+    _ = gang(staff.planner, 2, [(3, 1)])
+    _ = shop.print(staff.planner, 2, 1)
+    _ = gang(staff.planner, 2, [])
+    expect refusal_of("update sheet set run_length = 90 where id = 3") == "saved"
+    scene()
+  })
+}
+
+fn refusal_of(statement: sql.Statement) -> Text {
+  with db.Pool = db.new_pool(), Db = test_db.of_scene() {
+    db.transaction(tx => tx.execute(statement)) catch e {
+      return match e.cause {
+        :constraint(name) | :foreign_key(name) => name
+        else => "{e.detail()}"
+      }
+    }
+  }
+
+  "saved"
+}
+
+test "the database refuses a run that's short, or over a limit" {
+  with_sheets(() => {
+    expect refusal_of("update sheet set run_length = 99 where id = 1").contains("run_suits_job")
+    expect refusal_of("update sheet set run_length = 113 where id = 1").contains("run_suits_job")
+    expect refusal_of("update sheet set run_length = 112 where id = 1") == "saved"
+    expect refusal_of("update customer set overrun_limit = 9").contains("run_suits_job")
+  })
+}
+
+test "the database refuses a job that doesn't match its sheet, or doesn't fit on it" {
+  with_sheets(() => {
+    expect refusal_of("update job set paper_id = 2 where id = 1").contains("job_matches_sheet")
+    expect refusal_of("update job set ink_ids = array[1] where id = 1")
+      .contains("job_matches_sheet")
+    expect refusal_of("update job set sheet_id = 1, slots = 1 where id = 4")
+      .contains("sheet_has_room")
+  })
+}
+
+test "the database refuses to move or cancel a committed job" {
+  with_sheets(() => {
+    expect refusal_of("update job set sheet_id = 3 where id = 1").contains("job_is_not_taken_over")
+    expect refusal_of("delete from job where id = 1").contains("only_waiting_job_is_canceled")
+  })
+}
+
+test "the database refuses to change what has been printed" {
+  with_sheets(() => {
+    expect refusal_of("update sheet set is_printed = false").contains("printed_sheet_is_final")
+    expect refusal_of("delete from sheet where id = 2").contains("job_matches_sheet")
+    expect refusal_of("update job set sheet_id = null, slots = null")
+      .contains("printed_jobs_are_final")
+    expect refusal_of("update job set sheet_id = 2, slots = 1 where id = 4")
+      .contains("printed_jobs_are_final")
+  })
+}
