@@ -112,5 +112,9 @@ pub Migrations is db.Schema {
           and not exists (select 1 from sheet where sheet.id = new.sheet_id and sheet.is_printed)
         """,
     ),
+    db.step(
+      "index_waiting_jobs",
+      "create index waiting_job_by_setup on job (paper_id, ink_ids, id) where sheet_id is null",
+    ),
   ]
 }

@@ -11,6 +11,7 @@ import server/db { Db }
 import server/http
 import ./access { Role }
 import ./accounts
+import ./candidates
 import ./catalog
 import ./customers
 import ./database
@@ -24,6 +25,7 @@ fn add_routes(edit router: http.Router<Text>) {
   customers.add_routes(edit router)
   jobs.add_routes(edit router)
   sheets.add_routes(edit router)
+  candidates.add_routes(edit router)
   router.health("/healthz", () => true)
 }
 

@@ -1,6 +1,7 @@
 // Whether a set of jobs may share a sheet, and for how long a run.
 must not panic
 
+import json { Json }
 import sql { Row }
 import ./catalog { Setup }
 import ./runs { Demand, OverrunLimit, Quantity, RunLength, Slots, Spoilage, suits }
@@ -56,6 +57,11 @@ spec fn suits_all(run: Int, sheet: Sheet, placements: [Placement]) -> Bool {
   }
 }
 
+spec fn is_shortest(run: Int, sheet: Sheet, placements: [Placement]) -> Bool {
+  suits_all(run, sheet, placements)
+    and every shorter in 0..run { not suits_all(shorter, sheet, placements) }
+}
+
 spec fn conflicting(placements: [Placement], spoilage: Spoilage) -> [Placement] {
   demands = placements.map(placed => placed.demand())
   placements.filter(placed => runs.is_in_conflict(placed.demand(), demands, spoilage))
@@ -105,4 +111,71 @@ fn in_conflict(placements: [Placement], spoilage: Spoilage) -> List<Placement> {
   }
 
   named
+}
+
+// ## Filling empty slots
+
+// What a sheet's jobs leave for another: some slots, and the run lengths that suit them all.
+pub type Room { sheet: Sheet, empty_slots: Int, window: runs.Window } where empty_slots <= 1000
+
+pub fn room_on(sheet: Sheet, placements: [Placement]) -> Room {
+  require placements.size <= 1000
+
+  Room {
+    sheet,
+    empty_slots: sheet.slots - placements.sum(placed => placed.slots),
+    window: runs.shared_window(placements.map(placed => placed.demand()), sheet.spoilage),
+  }
+}
+
+pub fn Room.is_full(self) -> Bool { @empty_slots <= 0 }
+
+// One way to add a job, and the run length that the sheet would then have.
+pub data Fit { slots: Slots, run_length: RunLength }
+pub Fit is Json
+
+fn Room.fit(self, job: Job, slots: Slots) -> Fit? {
+  demand = Demand { quantity: job.quantity, overrun_limit: job.overrun_limit, slots }
+  both = @window.overlap(runs.window(demand, @sheet.spoilage))
+  if both.is_empty() { none } else { Fit { slots, run_length: both.shortest } }
+}
+
+// Every way to add a waiting job, with the fewest slots first.
+pub fn Room.fits(self, job: Job) -> List<Fit> {
+  claim every fit: Fit {
+    result.has(fit)
+      == (job.sheet_id is none
+        and matches(job, @sheet)
+        and fit.slots <= @empty_slots
+        and @fit(job, fit.slots) == fit)
+  }
+
+  var fits = List<Fit>()
+  if job.sheet_id is not none or job.setup != @sheet.setup { return fits }
+  for taken in 0..@empty_slots {
+    invariant every fit: Fit {
+      fits.has(fit) == (fit.slots <= taken and @fit(job, fit.slots) == fit)
+    }
+
+    if @fit(job, taken + 1) is some(fit) { fits.push(fit) }
+  }
+
+  fits
+}
+
+// A waiting job is offered some slots exactly when the plan with it added keeps the rules, and the
+// offer has that plan's shortest run.
+pub proof fn offers_are_good_plans(sheet: Sheet, placements: [Placement], job: Job, fit: Fit) {
+  require placements.size <= 1000, may_share(sheet, placements), job.sheet_id is none
+
+  spec added = placements + [Placement { job, slots: fit.slots }]
+  claim room_on(sheet, placements).fits(job).has(fit)
+    == (may_share(sheet, added) and is_shortest(fit.run_length, sheet, added))
+
+  spec room = room_on(sheet, placements)
+  spec both =
+    room.window.overlap(runs.window(Placement { job, slots: fit.slots }.demand(), sheet.spoilage))
+  prove added.sum(placed => placed.slots) == placements.sum(placed => placed.slots) + fit.slots
+  prove both.has(fit.run_length) == suits_all(fit.run_length, sheet, added)
+  prove both.has(both.shortest) == suits_all(both.shortest, sheet, added)
 }

@@ -46,3 +46,10 @@ test "only the jobs that conflict are named" {
   placements = [place(job(1, 100, 10), 1), place(job(2, 100, 900), 1), place(job(3, 500, 0), 1)]
   expect verdict(sheet(3), placements) == "no run [1, 3]"
 }
+
+test "a job is offered each number of empty slots that some run suits" {
+  room = room_on(sheet(6), [place(job(1, 100, 100), 1)])
+  offered = room.fits(job(2, 302, 1)).map(fit => (Int(fit.slots), Int(fit.run_length)))
+  expect offered == [(2, 151), (3, 101)]
+  expect room.fits(job(2, 1001, 500)).is_empty()  // It would take six slots.
+}

@@ -1,0 +1,54 @@
+// Which waiting jobs, of any customer, could fill a sheet's empty slots.
+import json { Json }
+import server/db { Page, Tx }
+import server/http
+import server/verbs { Verbs }
+import ./access { Planner }
+import ./plans { Fit, Job }
+import ./sheet_rows
+
+pub fn add_routes(edit router: http.Router<Text>) {
+  router.query("GET /sheets/:id/candidates", list_candidates)
+}
+
+type PageSize = Int where 1 <= it <= 100
+
+// `after` is a job's id.
+data Wanted is http.Query { after: Int = 0, limit: PageSize = 100 }
+
+data Candidate is Json { job_id: Int, quantity: Int, options: List<Fit> }
+
+// Whether a job fits is decided here and not in SQL, so a page may take several batches to fill.
+const batch_size = 500
+
+fn list_candidates(_: Planner, edit tx: Tx, id: Int, wanted: Wanted) -> Page<Candidate> {
+  sheet = sheet_rows.find_unprinted(edit tx, id).sheet()
+  room = plans.room_on(sheet, sheet_rows.placements(edit tx, id))
+  var page = Page<Candidate> { items: [], next: none }
+  if room.is_full() { return page }
+
+  var after = wanted.after
+  loop {
+    batch = waiting_jobs(edit tx, sheet, after)
+    for job in batch {
+      options = room.fits(job)
+      if not options.is_empty() {
+        if page.items.size == wanted.limit { return Page { ..page, next: "{after}" } }
+        page.items.push(Candidate { job_id: job.id, quantity: job.quantity, options })
+      }
+
+      after = job.id
+    }
+
+    if batch.size < batch_size { return page }
+  }
+}
+
+fn waiting_jobs(edit tx: Tx, sheet: plans.Sheet, after: Int) -> List<Job> {
+  tx.all<Job>("""
+    select * from {sheet_rows.jobs()}
+    where sheet_id is null and paper_id = {sheet.setup.paper_id}
+      and ink_ids = {sheet.setup.ink_ids}::int8[] and id > {after}
+    order by id limit {batch_size}
+    """)
+}

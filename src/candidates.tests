@@ -1,0 +1,57 @@
+import keys
+import server/db { Db }
+import server/scenarios
+import server/test_db
+import ./shop { gang, job_ids, order, regang, with_shop }
+
+with scenarios
+with Keys, keys.KeyChecks = shop.secrets()
+
+test "the candidates are any customer's waiting jobs that match and that a run suits" {
+  with_shop(staff => {
+    (placed, elsewhere, fitting) = (staff.job(100, 100), staff.job(100, 0), staff.job(302, 1))
+    _ = staff.job(99, 0)    // The sheet's run would overrun this one.
+    _ = staff.job(1001, 9)  // This one needs six slots.
+    _ = order(staff.sales, 1, 100, paper_id: 2)
+    _ = order(staff.sales, 1, 100, ink_ids: [1])
+    _ = gang(staff.planner, 6, [(placed, 1)])
+    _ = gang(staff.planner, 1, [(elsewhere, 1)])
+
+    offered = staff.planner.get("/sheets/1/candidates")
+    expect job_ids(offered, "items") == [fitting]
+    expect offered.json_at("items.0.options")
+      == `[{"slots":2,"run_length":151},{"slots":3,"run_length":101}]`
+    expect regang(staff.planner, 1, 1, [(placed, 1), (fitting, 3)]).int_at("run_length") == 101
+  })
+}
+
+test "a full sheet has no candidates, and a printed one can't be asked" {
+  with_shop(staff => {
+    _ = gang(staff.planner, 1, [(staff.job(100, 0), 1)])
+    _ = staff.job(100, 0)
+    expect staff.planner.get("/sheets/1/candidates").body == `{"items":[]}`
+    expect staff.sales.get("/sheets/1/candidates").status() == 403
+    expect staff.planner.get("/sheets/2/candidates").status() == 404
+
+    _ = shop.print(staff.planner, 1, 1)
+    expect staff.planner.get("/sheets/1/candidates").text_at("code") == "sheet_printed"
+  })
+}
+
+test "pages of candidates are full, however many jobs between them don't fit" {
+  with_shop(staff => {
+    _ = gang(staff.planner, 2, [(staff.job(100, 0), 1)])
+    with db.Pool = db.new_pool(), Db = test_db.of_scene() {
+      db.transaction(tx => tx.execute("""
+        insert into job (customer_id, title, quantity, paper_id, ink_ids)
+        select 1, 'Tags', case when n in (501, 502, 1200) then 100 else 7 end, 1, array[1, 2]
+        from generate_series(2, 1600) n
+        """))
+    }
+
+    first = staff.planner.get("/sheets/1/candidates?limit=2")
+    expect job_ids(first, "items") == [501, 502]
+    second = staff.planner.get("/sheets/1/candidates?limit=1&after={first.text_at("next")}")
+    expect job_ids(second, "items") == [1200] and not second.body.contains("next")
+  })
+}
