@@ -146,3 +146,24 @@ test "a planner only prints the plan that they saw, and only if it has jobs" {
     expect shop.print(staff.planner, 1, 2).status() == 200
   })
 }
+
+test "whatever fails while two planners race, the job ends up on one whole sheet" {
+  set_time_limit(5m)
+  with_shop(staff => {
+    planners = [staff.planner, hire("bo", "planner")].map(
+      planner => planner.with_header("idempotency-key", "k")
+    )
+    (wanted, own) = (staff.job(100, 0), [staff.job(100, 0), staff.job(100, 0)])
+    _ = simulate(() => tasks.map_index(2, i => gang(planners[i], 4, [(own[i], 1), (wanted, 1)])))
+
+    // Either may have had no reply, so both try again.
+    statuses = tasks.map_index(2, i => gang(planners[i], 4, [(own[i], 1), (wanted, 1)]).status())
+    expect statuses.sorted() == [201, 409]
+
+    sheets = staff.planner.get("/sheets")
+    expect sheets.int_at("items.size") == 1
+    winner = if statuses[0] == 201 { 0 } else { 1 }
+    expect job_ids(staff.planner.get("/sheets/{sheets.int_at("items.0.id")}"))
+      == [wanted, own[winner]]
+  })
+}

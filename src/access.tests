@@ -1,0 +1,52 @@
+// These find each route by themselves, including any that's added later.
+import keys
+import server/access_test { Customer }
+import server/request_search
+import server/scenarios
+import ./shop { admin, gang, hire, order }
+
+with scenarios
+with Keys, keys.KeyChecks = shop.secrets()
+
+fn with_catalog(scene: fn()) {
+  shop.with_server(() => {
+    shop.stock_catalog()
+    scene()
+  })
+}
+
+fn set_up_team(name: Str) -> Customer {
+  (boss, sales, planner) = (
+    hire("{name} admin", "admin"),
+    hire("{name} sales", "sales"),
+    hire("{name} planner", "planner"),
+  )
+  customer_id = shop.add_customer(sales, 20)
+  jobs = List.filled_by(4, _ => order(sales, customer_id, 100).int_at("id"))
+  printed = gang(planner, 4, [(jobs[0], 1)]).int_at("id")
+  _ = shop.print(planner, printed, 1)
+  open = gang(planner, 4, []).int_at("id")
+  _ = shop.regang(planner, open, 1, [(jobs[1], 1)], spoilage: 5)
+  _ = planner.get("/sheets/{open}/candidates")
+
+  Customer {
+    people: [boss, sales, planner],
+    refused: [
+      (sales, "POST PUT PATCH DELETE /* except /customers/* /jobs/*"),
+      (planner, "POST PUT PATCH DELETE /* except /sheets/*"),
+      (boss, "POST PUT PATCH DELETE /* except /accounts/* /papers /inks"),
+      (sales, "GET /accounts"),
+      (planner, "GET /accounts"),
+    ],
+  }
+}
+
+test "each route needs a token, and each role only makes its own changes" {
+  set_time_limit(5m)
+  access_test.run(with_catalog, set_up_team, [:shared("/*")])
+}
+
+test "no request breaks a rule of the database, or gets a 500" (seed: request_search.Seed) {
+  set_time_limit(5m)
+  request_search.run(with_catalog, seed, set_up_team)
+}
