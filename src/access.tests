@@ -28,6 +28,7 @@ fn set_up_team(name: Str) -> Customer {
   open = gang(planner, 4, []).int_at("id")
   _ = shop.regang(planner, open, 1, [(jobs[1], 1)], spoilage: 5)
   _ = planner.get("/sheets/{open}/candidates")
+  _ = planner.delete("/sheets/{gang(planner, 4, [(jobs[2], 1)]).int_at("id")}?version=1")
 
   Customer {
     people: [boss, sales, planner],

@@ -142,7 +142,10 @@ fn Model.act(edit self, staff: Shop, action: Action) {
       @gangs[at].is_printed = true
     }
     :discard(pick) => {
-      (at, reply) = @open_sheet(pick, gang => staff.planner.delete("/sheets/{gang.id}")) else return
+      (at, reply) = @open_sheet(
+        pick,
+        gang => staff.planner.delete("/sheets/{gang.id}?version={gang.version}"),
+      ) else return
       expect reply.status() == 204
       _ = @gangs.remove(at)
     }

@@ -103,18 +103,23 @@ fn mark_printed(planner: Planner, edit tx: Tx, id: Int, seen: Seen) -> SheetView
   view(edit tx, id)
 }
 
-fn discard(planner: Planner, edit tx: Tx, id: Int) {
-  _ = sheet_rows.find_unprinted(edit tx, id)
+data SeenInQuery is http.Query { version: Int }
+
+fn discard(planner: Planner, edit tx: Tx, id: Int, seen: SeenInQuery) {
+  check_version(sheet_rows.find_unprinted(edit tx, id), seen.version)
   release_jobs(edit tx, planner, id)
   tx.must_change("delete from {access.sheets_to_change(planner)} where id = {id}")
 }
 
 // A planner says which version they saw, so that they can't undo another's work without knowing.
-fn start_next_version(edit tx: Tx, planner: Planner, sheet: SheetRow, seen: Int) {
+fn check_version(sheet: SheetRow, seen: Int) {
   if seen != sheet.version {
     fail error.conflict("The sheet is at version {sheet.version}.", code: "stale_version")
   }
+}
 
+fn start_next_version(edit tx: Tx, planner: Planner, sheet: SheetRow, seen: Int) {
+  check_version(sheet, seen)
   tx.must_change(
     "update {access.sheets_to_change(planner)} set version = version + 1 where id = {sheet.id}"
   )

@@ -115,9 +115,10 @@ test "discarding a sheet frees its jobs" {
   with_shop(staff => {
     id = staff.job(100, 0)
     _ = gang(staff.planner, 4, [(id, 1)])
-    expect staff.sales.delete("/sheets/1").status() == 403
-    expect staff.planner.delete("/sheets/1").status() == 204
-    expect staff.planner.delete("/sheets/1").status() == 404
+    expect staff.planner.delete("/sheets/1?version=2").text_at("code") == "stale_version"
+    expect staff.sales.delete("/sheets/1?version=1").status() == 403
+    expect staff.planner.delete("/sheets/1?version=1").status() == 204
+    expect staff.planner.delete("/sheets/1?version=1").status() == 404
     expect gang(staff.planner, 4, [(id, 1)]).status() == 201
   })
 }
@@ -130,7 +131,7 @@ test "a printed sheet keeps its jobs for good" {
 
     expect shop.print(staff.planner, 1, 2).text_at("code") == "sheet_printed"
     expect regang(staff.planner, 1, 2, []).text_at("code") == "sheet_printed"
-    expect staff.planner.delete("/sheets/1").text_at("code") == "sheet_printed"
+    expect staff.planner.delete("/sheets/1?version=2").text_at("code") == "sheet_printed"
     expect gang(staff.planner, 4, [(id, 1)]).text_at("code") == "job_committed"
   })
 }

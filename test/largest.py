@@ -46,7 +46,7 @@ with server():
     assert timed("replan", planner, "PUT", f"{path}/plan", plan)[1]["run_length"] == BILLION
     assert timed("limit", sales, "PATCH", "/customers/1", {"overrun_limit": 998})[0] == 409
     assert timed("limit", sales, "PATCH", "/customers/1", {"overrun_limit": 999})[0] == 200
-    assert timed("discard", planner, "DELETE", path)[0] == 204
+    assert timed("discard", planner, "DELETE", f"{path}?version=2")[0] == 204
 
     ok(planner, "PUT", "/sheets/1/plan", plan)
     assert timed("print", planner, "POST", "/sheets/1/print", {"version": 2})[0] == 200
