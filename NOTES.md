@@ -21,3 +21,20 @@
 6. A waiting job is offered for a sheet's empty slots exactly when adding it would be accepted.
 7. Nobody gets in without a token. Only sales staff change customers and orders, and only planners
    change sheets.
+
+## Other rules
+- Inks match only if they're the same set, in any order. A job with fewer inks than the sheet
+  doesn't match.
+- An admin keeps the accounts, papers and inks, and can't act as sales staff or as a planner. The
+  token in ADMIN_TOKEN has at least 16 bytes, and ends only when that setting is changed.
+- Any planner may change any unprinted sheet. Its paper, inks and number of slots are fixed.
+- A sheet may have no jobs. Its run length is then 0, and it can't be printed.
+- A job is whole on one sheet. To move it, take it off the first. To change an order, cancel it and
+  enter another.
+- A plan with several faults is refused for the first in README.md's table of refusals.
+- Each candidate is judged by itself, and may lengthen the run. Two candidates may not suit each
+  other, and being offered doesn't reserve a job.
+- Customers, papers, inks and accounts are never deleted. Two customers may have the same name.
+- A quantity is 1 to 1,000,000,000, and an overrun limit 0 to 1,000,000,000. A sheet has 1 to 1,000
+  slots, a job or a sheet 1 to 32 inks, and a name or a title 1 to 200 characters. Spoilage is 0 to
+  99.99 percent, with up to two decimals.

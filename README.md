@@ -1,4 +1,101 @@
 # Gang Run Sheet Planner
 
-An HTTP service on Postgres that combines print jobs on shared press sheets, and finds a run length
-that suits every order.
+An HTTP service on Postgres that combines print jobs on shared press sheets. Sales staff enter
+orders and overrun limits. Planners give each job some of a sheet's slots and say how much spoilage
+they expect. The service finds the shortest run that suits every order, or names the jobs that
+conflict.
+
+## Running it
+
+`stet release` builds the server as out/main. It needs Postgres 14 or later, and makes its own
+tables. Any number of copies can share a database.
+
+    export DATABASE_URL=postgres://user:password@localhost/gang_run
+    export ADMIN_TOKEN=$(openssl rand -hex 16)
+    out/main    # listens on 127.0.0.1:8080, unless HOST or PORT is set
+
+With the same ADMIN_TOKEN, on an empty database:
+
+```sh
+get() { curl -s "127.0.0.1:8080$2" -H "Authorization: Bearer $1"; echo; }
+post() { curl -s "127.0.0.1:8080$2" -H "Authorization: Bearer $1" --json "$3"; echo; }
+
+post $ADMIN_TOKEN /accounts '{"name": "Ann", "role": "sales"}'
+post $ADMIN_TOKEN /accounts '{"name": "Pat", "role": "planner"}'
+ANN=$(post $ADMIN_TOKEN /accounts/2/token '' | cut -d'"' -f4)
+PAT=$(post $ADMIN_TOKEN /accounts/3/token '' | cut -d'"' -f4)
+post $ADMIN_TOKEN /papers '{"name": "Silk 350"}'
+post $ADMIN_TOKEN /inks '{"name": "Black"}'
+
+post $ANN /customers '{"name": "Acme", "overrun_limit": 50}'
+post $ANN /jobs '{"customer_id": 1, "title": "Cards", "quantity": 1000, "paper_id": 1, "ink_ids": [1]}'
+post $ANN /jobs '{"customer_id": 1, "title": "Tags", "quantity": 450, "paper_id": 1, "ink_ids": [1]}'
+
+# The run is 527 sheets, of which 27 spoil. Job 2 is then offered one slot.
+post $PAT /sheets '{"paper_id": 1, "ink_ids": [1], "slots": 4, "spoilage_percent": 5,
+  "jobs": [{"job_id": 1, "slots": 2}]}'
+get $PAT /sheets/1/candidates
+```
+
+## How a run is worked out
+
+A sheet has equal slots, and each good sheet gives a job one copy for each slot that it has. Spoiled
+sheets are the run length times the spoilage, rounded up. A run *suits* a job if its copies are at
+least the quantity ordered, and at most that plus the customer's overrun limit.
+
+## Routes
+
+Each takes `Authorization: Bearer TOKEN`, apart from `GET /healthz`.
+
+| Route | Who | Takes |
+|-|-|-|
+| `GET /accounts`, `POST /accounts` | admin | `name`, and `role`: `sales`, `planner` or `admin` |
+| `POST /accounts/:id/token`, `DELETE /accounts/:id/token` | admin | Nothing. Either ends the account's last token |
+| `POST /papers`, `POST /inks` | admin | `name` |
+| `POST /customers`, `PATCH /customers/:id` | sales | `name`, `overrun_limit` |
+| `POST /jobs` | sales | `customer_id`, `title`, `quantity`, `paper_id`, `ink_ids` |
+| `DELETE /jobs/:id` | sales | Nothing. The job has to be waiting |
+| `POST /sheets` | planner | `paper_id`, `ink_ids`, `slots`, `spoilage_percent`, and `jobs`, each with `job_id` and `slots` |
+| `PUT /sheets/:id/plan` | planner | `version`, `spoilage_percent`, `jobs`. Jobs that are left out go back to waiting |
+| `POST /sheets/:id/print` | planner | `version`. The sheet is then final |
+| `DELETE /sheets/:id` | planner | `?version=`. Its jobs go back to waiting |
+| `GET /sheets/:id/candidates` | planner | Each job in the reply has `options`: the `slots` that it could take, and the `run_length` for each |
+| `GET /papers`, `/inks`, `/customers`, `/jobs`, `/sheets` | anyone | For jobs, `?customer_id=` and `?waiting=true` |
+| `GET /customers/:id`, `/jobs/:id`, `/sheets/:id` | anyone | |
+
+Saving a plan commits its jobs. A list has up to 100 `items`, oldest first. Pass `?limit=` for fewer,
+and its `next` as `?after=` for more. A write can be retried safely under an `Idempotency-Key` header.
+
+A refusal has an `error` to read. These also have a `code`, and some list the `jobs` at fault:
+
+| Status | Code | Why | Lists jobs |
+|-|-|-|-|
+| 400 | `unknown_job` | A plan has jobs that don't exist | yes |
+| 409 | `job_committed` | A job is already on another sheet, or can't be canceled because it's on one | for a plan |
+| 422 | `mismatch` | Jobs don't have the sheet's paper and inks | yes |
+| 422 | `too_many_slots` | The jobs take more slots than the sheet has | |
+| 422 | `no_run_length` | No run suits every job. Each has the `shortest_run` and `longest_run` that would suit it, unless none would | yes |
+| 409 | `over_limit` | A customer's new limit is below what an unprinted sheet will overrun | yes |
+| 409 | `stale_version` | The sheet has changed since that `version` | |
+| 409 | `sheet_printed`, `sheet_empty`, `name_taken` | | |
+
+## What's proved, and what isn't
+
+**Proved,** of the functions that decide a plan (src/runs.stet and src/plans.stet), for any sheet and
+jobs that they're given:
+- An accepted plan's run covers every order after spoilage, passes nobody's overrun limit, and is the
+  shortest that does.
+- Its jobs have the sheet's paper and inks, fit in its slots, and aren't on another sheet.
+- A plan that can keep those rules is never refused.
+- A refusal for the run length names at least one job. It names exactly those that no run suits, and
+  those that can't share a run with some other job that one does suit.
+- A waiting job is offered a number of slots exactly when the plan with it added keeps those rules,
+  and the offer has that plan's shortest run.
+
+**Checked by the database at each commit,** and tested with writes that break it: a job is on at most
+one sheet, whose paper and inks it has, and isn't moved straight to another. A sheet isn't overfilled.
+An unprinted sheet's run suits each of its jobs, and a printed sheet never changes.
+
+**Only tested:** reading those sheets and jobs from the database, saving plans, finding and paging
+the waiting jobs, the replies, tokens and roles. The tests compare the server with a plain model of
+the spec, race planners under simulated faults and on two real servers, and send the largest requests.
