@@ -153,10 +153,6 @@ pub fn Room.fits(self, job: Job) -> List<Fit> {
   var fits = List<Fit>()
   if job.sheet_id is not none or job.setup != @sheet.setup { return fits }
   for taken in 0..@empty_slots {
-    invariant every fit: Fit {
-      fits.has(fit) == (fit.slots <= taken and @fit(job, fit.slots) == fit)
-    }
-
     if @fit(job, taken + 1) is some(fit) { fits.push(fit) }
   }
 

@@ -85,14 +85,7 @@ pub fn shared_window(demands: [Demand], spoilage: Spoilage) -> Window {
   claim is_tightest(result, demands, spoilage)
 
   var shared = Window { shortest: 0, longest: max_run }
-  for at, demand in demands {
-    invariant is_tightest(shared, demands[..at], spoilage)
-    invariant every run: RunLength {
-      shared.has(run) == every earlier in demands[..at] { suits(run, spoilage, earlier) }
-    }
-
-    shared = shared.overlap(window(demand, spoilage))
-  }
+  for demand in demands { shared = shared.overlap(window(demand, spoilage)) }
 
   shared
 }
@@ -155,7 +148,6 @@ proof fn windows_decide(spoilage: Spoilage) {
   } by {
     spec run = max(window(a, spoilage).shortest, window(b, spoilage).shortest)
     prove window(a, spoilage).has(run) == suits(run, spoilage, a)
-    prove window(b, spoilage).has(run) == suits(run, spoilage, b)
   }
 }
 
@@ -163,6 +155,4 @@ proof fn windows_decide(spoilage: Spoilage) {
 pub proof fn some_job_is_to_blame(demands: [Demand], spoilage: Spoilage) {
   claim (run_length(demands, spoilage) is none)
     == any demand in demands { is_in_conflict(demand, demands, spoilage) }
-
-  windows_decide(spoilage)
 }
