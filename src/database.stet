@@ -116,5 +116,24 @@ pub Migrations is db.Schema {
       "index_waiting_jobs",
       "create index waiting_job_by_setup on job (paper_id, ink_ids, id) where sheet_id is null",
     ),
+    // `run_suits_job` leaves out printed sheets, since a limit may be lowered afterward. So the run
+    // is checked once more as it's printed, and an update is the only way to become printed.
+    db_rules.on_update(
+      "printed_run_suits_jobs",
+      "sheet",
+      """
+        not new.is_printed or not exists (
+          select 1 from job, customer
+          where job.sheet_id = new.id and customer.id = job.customer_id
+            and job.slots * div(new.run_length * (100 - new.spoilage_percent), 100)
+              not between job.quantity and job.quantity + customer.overrun_limit)
+        """,
+    ),
+    db_rules.on_update(
+      "printed_sheet_has_jobs",
+      "sheet",
+      "not new.is_printed or exists (select 1 from job where job.sheet_id = new.id)",
+    ),
+    db_rules.on_insert("new_sheet_is_unprinted", "sheet", "not new.is_printed"),
   ]
 }

@@ -23,9 +23,13 @@ fn with_sheets(scene: fn()) {
   })
 }
 
-fn refusal_of(statement: sql.Statement) -> Text {
+// Sends one or two statements in a transaction, and returns the rule that they break.
+fn refusal_of(statement: sql.Statement, then: sql.Statement? = none) -> Text {
   with db.Pool = db.new_pool(), Db = test_db.of_scene() {
-    db.transaction(tx => tx.execute(statement)) catch e {
+    db.transaction(tx => {
+      tx.execute(statement)
+      if then is some(second) { tx.execute(second) }
+    }) catch e {
       return match e.cause {
         :constraint(name) | :foreign_key(name) => name
         else => "{e.detail()}"
@@ -70,5 +74,41 @@ test "the database refuses to change what has been printed" {
       .contains("printed_jobs_are_final")
     expect refusal_of("update job set sheet_id = 2, slots = 1 where id = 4")
       .contains("printed_jobs_are_final")
+  })
+}
+
+test "the database refuses to print a run that's short, or over a limit" {
+  with_sheets(() => {
+    for run in [1, 99, 113] {
+      expect refusal_of("update sheet set run_length = {run}, is_printed = true where id = 1")
+        .contains("printed_run_suits_jobs")
+      expect refusal_of(
+        "update sheet set run_length = {run} where id = 1",
+        then: "update sheet set is_printed = true where id = 1",
+      ).contains("printed_run_suits_jobs")
+    }
+
+    expect refusal_of("update sheet set spoilage_percent = 10.01, is_printed = true where id = 1")
+      .contains("printed_run_suits_jobs")
+    expect refusal_of(
+      "update customer set overrun_limit = 9 where id = 2",
+      then: "update sheet set run_length = 112, is_printed = true where id = 1",
+    ).contains("printed_run_suits_jobs")
+
+    run = each(100, 112)
+    expect refusal_of("update sheet set run_length = {run}, is_printed = true where id = 1")
+      == "saved"
+  })
+}
+
+test "the database refuses to print a sheet that has no jobs" {
+  with_sheets(() => {
+    expect refusal_of("update sheet set is_printed = true where id = 3")
+      .contains("printed_sheet_has_jobs")
+    expect refusal_of("""
+      insert into sheet (paper_id, ink_ids, slots, spoilage_percent, is_printed)
+      values (1, array[1, 2], 2, 0, true)
+      """)
+      .contains("new_sheet_is_unprinted")
   })
 }
