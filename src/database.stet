@@ -135,5 +135,8 @@ pub Migrations is db.Schema {
       "not new.is_printed or exists (select 1 from job where job.sheet_id = new.id)",
     ),
     db_rules.on_insert("new_sheet_is_unprinted", "sheet", "not new.is_printed"),
+    // The rules above about what has been printed only see updates.
+    db_rules.on_insert("new_job_is_waiting", "job", "new.sheet_id is null"),
+    db_rules.on_delete("printed_sheet_is_kept", "sheet", "not old.is_printed"),
   ]
 }

@@ -4,6 +4,7 @@ import sql
 import server/db { Db }
 import server/scenarios
 import server/test_db
+import ./main
 import ./shop { gang, with_shop }
 
 with scenarios
@@ -110,5 +111,56 @@ test "the database refuses to print a sheet that has no jobs" {
       values (1, array[1, 2], 2, 0, true)
       """)
       .contains("new_sheet_is_unprinted")
+  })
+}
+
+test "the database refuses a new job that's already on a sheet" {
+  with_sheets(() => {
+    (sheet_id, quantity) = each((2, 5000), (2, 90), (3, 90))
+    expect refusal_of("""
+      insert into job (customer_id, title, quantity, paper_id, ink_ids, sheet_id, slots)
+      values (1, 'Tags', {quantity}, 1, array[1, 2], {sheet_id}, 1)
+      """)
+      .contains("new_job_is_waiting")
+  })
+}
+
+test "the database refuses a job that's added and then put on a printed sheet" {
+  with_sheets(() => {
+    expect refusal_of(
+      """
+        insert into job (customer_id, title, quantity, paper_id, ink_ids)
+        values (1, 'Tags', 5000, 1, array[1, 2])
+        """,
+      then: "update job set sheet_id = 2, slots = 1 where id = 5",
+    ).contains("printed_jobs_are_final")
+  })
+}
+
+// The jobs' foreign key lets this through, since their sheet is back when the statement ends.
+test "the database refuses to swap a printed sheet for an unprinted copy" {
+  with_sheets(() => {
+    expect refusal_of("""
+      with gone as (delete from sheet where id = 2 returning *)
+      insert into sheet (id, paper_id, ink_ids, slots, spoilage_percent, run_length)
+      select id, paper_id, ink_ids, slots, spoilage_percent, run_length from gone
+      """)
+      .contains("printed_sheet_is_kept")
+  })
+}
+
+// It can't be mended, since it's final. So a rule that read the stored rows would stop the server.
+test "a short run that the first release let be printed doesn't stop an upgrade" {
+  rows: Sql = """
+    insert into paper (name) values ('Silk');
+    insert into customer (name, overrun_limit) values ('Acme', 0);
+    insert into sheet (paper_id, ink_ids, slots, spoilage_percent, run_length, is_printed)
+      values (1, array[1], 1, 0, 1, true);
+    insert into job (customer_id, title, quantity, paper_id, ink_ids, sheet_id, slots)
+      values (1, 'Cards', 100, 1, array[1], 1, 1)
+    """
+  test_db.run(main.main, Migrations.steps[..15], inserts: [rows], () => {
+    expect shop.admin().get("/sheets/1").int_at("jobs.0.overrun") == -99
+    expect refusal_of("update sheet set run_length = 100").contains("printed_sheet_is_final")
   })
 }
