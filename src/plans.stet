@@ -88,6 +88,25 @@ pub fn run_length(sheet: Sheet, placements: [Placement]) -> RunLength {
     not named.is_empty() and named == conflicting(placements, sheet.spoilage)
   }
 
+  // A plan is refused for the first fault that it has, in the order of these four claims.
+  spec are_free = every placed in placements { is_free_for(placed.job, sheet) }
+  spec all_match = every placed in placements { matches(placed.job, sheet) }
+  spec has_room = placements.sum(placed => placed.slots) <= sheet.slots
+  claim (fails Refusal.taken(_)) == not are_free
+  claim (fails Refusal.mismatched(_)) == (are_free and not all_match)
+  claim (fails Refusal.too_many_slots) == (are_free and all_match and not has_room)
+  claim (fails Refusal.no_run_length(_))
+    == (may_share(sheet, placements) and not any run: Int { suits_all(run, sheet, placements) })
+
+  // Every job with that fault is named, and no other, in the plan's order.
+  claim if fails Refusal.taken(named) {
+    named == placements.filter(placed => not is_free_for(placed.job, sheet))
+  }
+
+  claim if fails Refusal.mismatched(named) {
+    named == placements.filter(placed => not matches(placed.job, sheet))
+  }
+
   proof runs.some_job_is_to_blame(placements.map(placed => placed.demand()), sheet.spoilage)
   taken = placements.filter(placed => placed.job.sheet_id is some(id) and id != sheet.id)
   if not taken.is_empty() { fail Refusal.taken(taken) }
