@@ -31,8 +31,9 @@
 - A sheet may have no jobs. Its run length is then 0, and it can't be printed.
 - A job is whole on one sheet. To move it, take it off the first. To change an order, cancel it and
   enter another.
-- A plan with several faults is refused for the first of these: a printed sheet, a stale version, an
-  unknown job, a committed job, a mismatch, too many slots, no run length.
+- A plan with several faults is refused for the first of these: a printed sheet, a stale version, a
+  job that's listed twice, an unknown job, a committed job, a mismatch, too many slots, no run
+  length.
 - Each candidate is judged by itself, and may lengthen the run. Two candidates may not suit each
   other, and being offered doesn't reserve a job.
 - Customers, papers, inks and accounts are never deleted. Two customers may have the same name.

@@ -33,7 +33,7 @@ pub spec fn is_refusal(e: error.Error, status: Int, code: Str) -> Bool {
 }
 
 pub fn naming(take e: error.Error, job_ids: [Int]) -> error.Error {
-  claim names(result, job_ids)
+  claim names(result, job_ids) and is_refusal(result, old e.status, old e.code)
 
   with_jobs(e, job_ids.map(job_id => NamedJob { job_id }))
 }

@@ -6,6 +6,7 @@ import server/db { Tx }
 import ./access
 import ./catalog { Setup }
 import ./plans { Job, Placement }
+import ./refusals { is_refusal }
 import ./runs { RunLength, Slots, Spoilage }
 
 pub data SheetRow is Json, Row {
@@ -30,6 +31,15 @@ pub fn find(edit tx: Tx, id: Int) -> SheetRow {
 
 // A printed sheet is final, so it can't be changed or filled.
 pub fn find_unprinted(edit tx: Tx, id: Int) -> SheetRow {
+  claim if succeeds { find(_, id) returned result and not result.is_printed }
+  claim every find returned sheet {
+    if sheet.is_printed {
+      fails error.Error(e) and is_refusal(e, 409, "sheet_printed")
+    } else {
+      succeeds
+    }
+  }
+
   sheet = find(edit tx, id)
   if sheet.is_printed {
     fail error.conflict("The sheet has been printed.", code: "sheet_printed")

@@ -10,7 +10,7 @@ import ./access { Employee, Planner }
 import ./catalog { InkChoice }
 import ./fields { Paging }
 import ./plans { Job, Placement }
-import ./refusals
+import ./refusals { is_refusal }
 import ./runs { Slots, Spoilage }
 import ./sheet_rows { SheetRow }
 
@@ -78,6 +78,18 @@ data NewPlan is Json { version: Int, spoilage_percent: Spoilage, jobs: Shares }
 
 // Jobs that the new plan leaves out go back to waiting.
 fn replan(planner: Planner, edit tx: Tx, id: Int, new: NewPlan) -> SheetView {
+  // A printed sheet is reported before a stale version, and both before a fault in the jobs.
+  claim before check_version(sheet, seen) {
+    sheet_rows.find_unprinted(_, id) returned sheet and seen == new.version
+  }
+
+  claim before commit_plan(_, _, _, shares) { check_version returned _ and shares == new.jobs }
+
+  // Whichever of them refuses, that's the reply.
+  claim every sheet_rows.find_unprinted failed e { fails e }
+  claim every check_version failed e { fails e }
+  claim every commit_plan failed e { fails e }
+
   current = sheet_rows.find_unprinted(edit tx, id)
   start_next_version(edit tx, planner, current, new.version)
   release_jobs(edit tx, planner, id)
@@ -113,6 +125,9 @@ fn discard(planner: Planner, edit tx: Tx, id: Int, seen: SeenInQuery) {
 
 // A planner says which version they saw, so that they can't undo another's work without knowing.
 fn check_version(sheet: SheetRow, seen: Int) {
+  claim succeeds == (seen == sheet.version)
+  claim if fails error.Error(e) { is_refusal(e, 409, "stale_version") }
+
   if seen != sheet.version {
     fail error.conflict("The sheet is at version {sheet.version}.", code: "stale_version")
   }
@@ -133,27 +148,54 @@ fn release_jobs(edit tx: Tx, planner: Planner, sheet_id: Int) {
 }
 
 fn find_placements(edit tx: Tx, shares: Shares) -> List<Placement> {
+  claim if succeeds { pair_up(shares, _) returned result }
+
   ids = shares.map(share => share.job_id)
   if Set.of(ids).size < ids.size {
     fail error.with_field(error.bad_request("A job is listed twice."), "jobs")
   }
 
-  jobs = Map.of(
-    tx.all<Job>("select * from {sheet_rows.jobs()} where id = any({ids})"),
-    job => (job.id, job),
-  )
-  shares.map(share => {
-    job = jobs.get(share.job_id) else fail refusals.naming(
-      error.bad_request("These jobs don't exist.", code: "unknown_job"),
-      ids.filter(id => not jobs.has(id)),
-    )
-    Placement { job, slots: share.slots }
-  })
+  pair_up(shares, tx.all<Job>("select * from {sheet_rows.jobs()} where id = any({ids})"))
+}
+
+// Gives each share its job, from those that were found.
+fn pair_up(shares: Shares, found: [Job]) -> List<Placement> {
+  spec unknown = shares.map(share => share.job_id).filter(id => not found.any(job => job.id == id))
+  claim succeeds == unknown.is_empty()
+  claim if fails error.Error(e) {
+    is_refusal(e, 400, "unknown_job") and refusals.names(e, unknown)
+  }
+
+  claim if succeeds {
+    result.size == shares.size and every at, placed in result {
+      found.has(placed.job)
+        and placed.job.id == shares[at].job_id
+        and placed.slots == shares[at].slots
+    }
+  }
+
+  jobs = Map.of(found, job => (job.id, job))
+  missing = shares.map(share => share.job_id).filter(id => not jobs.has(id))
+  if not missing.is_empty() {
+    fail refusals.naming(error.bad_request("These jobs don't exist.", code: "unknown_job"), missing)
+  }
+
+  shares.map(share => Placement { job: jobs[share.job_id], slots: share.slots })
 }
 
 // Puts the jobs on the sheet and sets its run length, unless the plan is refused. Transactions are
 // serializable, so of two planners who both see a job waiting, one is run again and sees it taken.
 fn commit_plan(edit tx: Tx, planner: Planner, sheet: plans.Sheet, shares: Shares) {
+  // An unknown job is reported before any other fault in the jobs.
+  claim before plans.run_length(judged, placements) {
+    find_placements(_, shares) returned placements and judged == sheet
+  }
+
+  claim every pair_up failed e { fails e }
+  claim every plans.run_length failed refusal {
+    fails error.Error(e) and e == refusals.of_plan(refusal, sheet)
+  }
+
   placements = find_placements(edit tx, shares)
   run_length = plans.run_length(sheet, placements) catch refusal {
     fail refusals.of_plan(refusal, sheet)

@@ -61,6 +61,32 @@ test "a malformed plan is refused" {
   })
 }
 
+test "a plan with every fault is refused for each in turn, as they're put right" {
+  with_shop(staff => {
+    (small, large, printed) = (staff.job(100, 0), staff.job(500, 0), staff.job(100, 0))
+    kraft = order(staff.sales, 1, 100, paper_id: 2).int_at("id")
+    _ = gang(staff.planner, 1, [(printed, 1)])
+    _ = shop.print(staff.planner, 1, 1)
+    _ = gang(staff.planner, 2, [])
+
+    var jobs: List<(Int, Int)> = [(small, 1), (large, 2), (kraft, 1), (printed, 1), (9, 1), (9, 1)]
+    expect regang(staff.planner, 1, 7, jobs).text_at("code") == "sheet_printed"
+    expect regang(staff.planner, 2, 7, jobs).text_at("code") == "stale_version"
+    expect regang(staff.planner, 2, 1, jobs).text_at("field") == "jobs"
+    _ = jobs.pop()
+
+    for (code, at_fault) in [("unknown_job", 9), ("job_committed", printed), ("mismatch", kraft)] {
+      refused = regang(staff.planner, 2, 1, jobs)
+      expect refused.text_at("code") == code and job_ids(refused) == [at_fault]
+      _ = jobs.pop()
+    }
+
+    expect regang(staff.planner, 2, 1, jobs).text_at("code") == "too_many_slots"
+    expect regang(staff.planner, 2, 1, [(small, 1), (large, 1)]).text_at("code") == "no_run_length"
+    expect regang(staff.planner, 2, 1, [(small, 1)]).status() == 200
+  })
+}
+
 test "when two planners commit a job at once, one gets it and the other saves nothing" {
   with_shop(staff => {
     planners = [staff.planner, hire("bo", "planner")]
