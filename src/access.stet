@@ -28,6 +28,8 @@ pub check Sales {}
 pub Sales is verbs.Caller<Text> {
   checks = ["sales"]
   fn admit(take by: Employee, _given: (), edit _tx: NoDatabase) -> Sales {
+    claim succeeds == (by.role == Int(Role.sales))
+
     if by.role != Int(Role.sales) { fail error.forbidden("Only sales staff may do that.") }
     Sales {}
   }
@@ -38,6 +40,8 @@ pub check Planner {}
 pub Planner is verbs.Caller<Text> {
   checks = ["planner"]
   fn admit(take by: Employee, _given: (), edit _tx: NoDatabase) -> Planner {
+    claim succeeds == (by.role == Int(Role.planner))
+
     if by.role != Int(Role.planner) { fail error.forbidden("Only planners may do that.") }
     Planner {}
   }
@@ -128,8 +132,12 @@ pub Jobs is row_ids.Table {
 }
 
 pub fn jobs() -> sql.Rows<Jobs> { Jobs.rows().read_only() }
-pub fn jobs_to_order(_: Sales) -> sql.Writable<Jobs, sql.Everyone> { Jobs.rows() }
 pub fn jobs_to_place(_: Planner) -> sql.Writable<Jobs, sql.Everyone> { Jobs.rows() }
+
+// Sales staff can't reach a job that's on a sheet, or put one there.
+pub fn jobs_to_order(_: Sales) -> sql.Writable<Jobs, sql.Everyone> {
+  Jobs.rows().restrict_to("sheet_id is null")
+}
 
 pub type Sheets {}
 
@@ -139,4 +147,5 @@ Sheets is tables.Shared {
 }
 
 pub fn sheets() -> sql.Rows<Sheets> { Sheets.rows().read_only() }
+pub fn sheets_to_add(_: Planner) -> sql.Writable<Sheets, sql.Everyone> { Sheets.rows() }
 pub fn sheets_to_change(_: Planner) -> sql.Writable<Sheets, sql.Everyone> { Sheets.rows() }

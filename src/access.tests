@@ -1,8 +1,10 @@
 // These find each route by themselves, including any that's added later.
 import keys
 import server/access_test { Customer }
+import server/db { Db }
 import server/request_search
 import server/scenarios
+import server/test_db
 import ./shop { admin, gang, hire, order }
 
 with scenarios
@@ -50,4 +52,20 @@ test "each route needs a token, and each role only makes its own changes" {
 test "no request breaks a rule of the database, or gets a 500" (seed: request_search.Seed) {
   set_time_limit(5m)
   request_search.run(with_catalog, seed, set_up_team)
+}
+
+test "a sales route can't put a job on a sheet, or take it off" {
+  shop.with_shop(staff => {
+    (placed, waiting) = (staff.job(100, 0), staff.job(100, 0))
+    _ = gang(staff.planner, 2, [(placed, 1)])
+    jobs = jobs_to_order(Sales {})
+    with db.Pool = db.new_pool(), Db = test_db.of_scene() {
+      expect db.transaction(
+        tx => tx.must_change("update {jobs} set sheet_id = 1, slots = 1 where id = {waiting}")
+      ) fails error.Error { status: 403, .. }
+      expect db.transaction(
+        tx => tx.must_change("update {jobs} set sheet_id = null, slots = null where id = {placed}")
+      ) fails error.Error { status: 404, .. }
+    }
+  })
 }

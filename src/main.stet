@@ -16,10 +16,40 @@ import ./catalog
 import ./customers
 import ./database
 import ./jobs
+import ./plans
 import ./refusals
+import ./sheet_rows
 import ./sheets
 
+// These hold for every route, including any that's added later.
+
+// Jobs are only put on a sheet by a plan that was accepted in the same transaction, with its run.
+claim never uses access.jobs_to_place except [sheets.save_plan, sheets.release_jobs]
+
+claim before sheets.save_plan(_, _, sheet, placements, run_length) inside db.change {
+  plans.run_length(sheet, placements) returned run_length
+}
+
+// Unless it has added one, no transaction changes a sheet or its jobs until it has found a sheet
+// unprinted, and has checked that sheet's version.
+claim never uses access.sheets_to_add except [sheets.add_sheet]
+
+claim before access.sheets_to_change(_) inside db.change {
+  access.sheets_to_add called
+    or any sheets.check_version(sheet, _) returned _ { sheet_rows.find_unprinted returned sheet }
+}
+
+claim before access.jobs_to_place(_) inside db.change {
+  access.sheets_to_add called
+    or any sheets.check_version(sheet, _) returned _ { sheet_rows.find_unprinted returned sheet }
+}
+
 fn add_routes(edit router: http.Router<Text>) {
+  // Nobody gets in without a token.
+  claim before http.Router.adds(_, route, _) {
+    route.entry is :credential | :staff or route.text == "GET /healthz"
+  }
+
   accounts.add_routes(edit router)
   catalog.add_routes(edit router)
   customers.add_routes(edit router)

@@ -11,7 +11,7 @@ import ./catalog { InkChoice }
 import ./fields { Paging }
 import ./plans { Job, Placement }
 import ./refusals { is_refusal }
-import ./runs { Slots, Spoilage }
+import ./runs { RunLength, Slots, Spoilage }
 import ./sheet_rows { SheetRow }
 
 pub fn add_routes(edit router: http.Router<Text>) {
@@ -65,7 +65,7 @@ data NewSheet is Json {
 fn add_sheet(planner: Planner, edit tx: Tx, new: NewSheet) -> Created<SheetView> {
   setup = catalog.find_setup(edit tx, new.paper_id, new.ink_ids)
   added = row.required(tx.execute_one<SheetRow>("""
-    insert into {access.sheets_to_change(planner)} (paper_id, ink_ids, slots, spoilage_percent)
+    insert into {access.sheets_to_add(planner)} (paper_id, ink_ids, slots, spoilage_percent)
     values ({setup.paper_id}, {setup.ink_ids}::int8[], {new.slots}, {new.spoilage_percent})
     returning *
     """))
@@ -161,6 +161,7 @@ fn find_placements(edit tx: Tx, shares: Shares) -> List<Placement> {
 // Gives each share its job, from those that were found.
 fn pair_up(shares: Shares, found: [Job]) -> List<Placement> {
   spec unknown = shares.map(share => share.job_id).filter(id => not found.any(job => job.id == id))
+  claim never panics
   claim succeeds == unknown.is_empty()
   claim if fails error.Error(e) {
     is_refusal(e, 400, "unknown_job") and refusals.names(e, unknown)
@@ -201,6 +202,16 @@ fn commit_plan(edit tx: Tx, planner: Planner, sheet: plans.Sheet, shares: Shares
     fail refusals.of_plan(refusal, sheet)
   }
 
+  save_plan(edit tx, planner, sheet, placements, run_length)
+}
+
+fn save_plan(
+  edit tx: Tx,
+  planner: Planner,
+  sheet: plans.Sheet,
+  placements: [Placement],
+  run_length: RunLength,
+) {
   ids = placements.map(placed => placed.job.id)
   slots = placements.map(placed => Int(placed.slots))
   tx.execute("""
