@@ -41,7 +41,7 @@ fn change_customer(sales: Sales, edit tx: Tx, id: Int, patch: http.Patch<Details
   current = error.found(tx.one<Details>("select * from {access.customers()} where id = {id}"))
   new = patch.applied_to(current)
   if new.overrun_limit < current.overrun_limit {
-    check_planned_jobs(edit tx, id, new.overrun_limit)
+    check_limit(planned_jobs(edit tx, id), new.overrun_limit)
   }
 
   row.required(tx.execute_one<Customer>("""
@@ -58,14 +58,26 @@ data PlannedJob is Row {
   spoilage_percent: Spoilage,
 }
 
-// Fails if a sheet that has yet to be printed would pass this limit. Its run is already the
-// shortest that covers its orders, so only a planner can put that right.
-fn check_planned_jobs(edit tx: Tx, customer_id: Int, limit: OverrunLimit) {
-  planned = tx.all<PlannedJob>("""
+// The customer's jobs on sheets that have yet to be printed.
+fn planned_jobs(edit tx: Tx, customer_id: Int) -> List<PlannedJob> {
+  tx.all<PlannedJob>("""
     select job.id, quantity, job.slots, run_length, spoilage_percent
     from {access.jobs()} join {access.sheets()} on sheet.id = job.sheet_id
     where customer_id = {customer_id} and not is_printed and job.slots is not null order by job.id
     """)
+}
+
+// Fails if one of these would pass this limit. Its run is already the shortest that covers its
+// sheet's orders, so only a planner can put that right.
+fn check_limit(planned: [PlannedJob], limit: OverrunLimit) {
+  spec too_many = planned.filter(
+    job => runs.yield_of(job.run_length, job.spoilage_percent, job.slots) - job.quantity > limit
+  )
+  claim succeeds == too_many.is_empty()
+  claim if fails error.Error(e) {
+    refusals.is_refusal(e, 409, "over_limit") and refusals.names(e, too_many.map(job => job.id))
+  }
+
   over = planned.filter(
     job => runs.copies(job.run_length, job.spoilage_percent, job.slots) > job.quantity + limit
   )
