@@ -1,0 +1,280 @@
+// A plain model of the spec, for tests to compare the server with. It tries each run length in
+// turn, and shares no code with the server.
+import json { Json }
+import server/scenarios { Reply }
+import ./shop { Percent, Shop }
+
+// ## Requests, and what can be seen of them
+
+pub const sheet_slots = 5
+
+// `jobs` has each job's id and slots.
+pub data Plan { jobs: List<(Int, Int)>, percent: Int = 0 }
+
+// A sheet, and the version of it that a planner saw.
+pub data Seen { id: Int, version: Int }
+
+pub type Request =
+  | plan(Plan)
+  | replan(Seen, Plan)
+  | print(Seen)
+  | discard(Seen)
+  | set_limit(customer: Int, limit: Int)
+
+data JobOnSheet is Json { job_id: Int, slots: Int, copies: Int, overrun: Int }
+
+data Sheet is Json {
+  id: Int,
+  version: Int,
+  is_printed: Bool,
+  spoilage_percent: Percent,
+  run_length: Int,
+  empty_slots: Int,
+  jobs: List<JobOnSheet>,
+}
+
+// `named` has the jobs that a refusal lists, and `sheet` is the one that a change shows.
+pub data Answer { status: Int, code: Text = "", named: List<Int> = [], sheet: Sheet? = none }
+
+data Job is Json { id: Int, sheet_id: Int?, slots: Int? }
+data Offer { sheet_id: Int, job_id: Int, slots: Int, run_length: Int }
+
+// What the reads show of the whole shop.
+pub data View { limits: List<Int>, jobs: List<Job>, sheets: List<Sheet>, offers: List<Offer> }
+
+// ## The model
+
+pub data Order { customer: Int, quantity: Int, is_kraft: Bool = false }
+pub data Gang { id: Int, version: Int, plan: Plan, run: Int, is_printed: Bool = false }
+
+// A customer's id is one more than their position.
+pub data Model { limits: List<Int>, orders: Map<Int, Order>, gangs: List<Gang> }
+
+// The tests' orders are small enough that none needs more.
+const longest_run = 100
+
+fn Model.extra(self, job: (Int, Int), percent: Int, run: Int) -> Int {
+  var spoiled = 0
+  while spoiled * 100 < run * percent { spoiled += 1 }
+  (run - spoiled) * job.1 - @orders[job.0].quantity
+}
+
+fn Model.run(self, jobs: [(Int, Int)], percent: Int) -> Int? {
+  for run in 0..=longest_run {
+    suits = jobs.all(job => 0 <= @extra(job, percent, run) <= @limits[@orders[job.0].customer - 1])
+    if suits { return run }
+  }
+
+  none
+}
+
+// The sheet that a job is on, and its slots there.
+fn Model.place_of(self, job_id: Int) -> (Int, Int)? {
+  for gang in @gangs {
+    if gang.plan.jobs.first_where(job => job.0 == job_id) is some(job) { return (gang.id, job.1) }
+  }
+
+  none
+}
+
+// Returns the run length, or fails with the refusal.
+fn Model.judge(self, sheet_id: Int?, plan: Plan) -> Int {
+  ids = plan.jobs.map(job => job.0)
+  taken = ids.filter(id => @place_of(id) is some((on, _)) and on != sheet_id)
+  if not taken.is_empty() {
+    fail Answer { status: 409, code: "job_committed", named: taken }
+  }
+
+  others = ids.filter(id => @orders[id].is_kraft)
+  if not others.is_empty() { fail Answer { status: 422, code: "mismatch", named: others } }
+  if plan.jobs.sum(job => job.1) > sheet_slots {
+    fail Answer { status: 422, code: "too_many_slots" }
+  }
+
+  if @run(plan.jobs, plan.percent) is some(run) { return run }
+  possible = plan.jobs.filter(job => @run([job], plan.percent) is not none)
+  named = plan.jobs.filter(
+    job => not possible.has(job) or possible.any(other => @run([job, other], plan.percent) is none)
+  )
+  fail Answer { status: 422, code: "no_run_length", named: named.map(job => job.0) }
+}
+
+// Returns the position of a sheet that can be changed, or fails with the refusal.
+fn Model.open(self, seen: Seen) -> Int {
+  at = @gangs.find_where(gang => gang.id == seen.id) else fail Answer { status: 404 }
+  if @gangs[at].is_printed { fail Answer { status: 409, code: "sheet_printed" } }
+  if @gangs[at].version != seen.version { fail Answer { status: 409, code: "stale_version" } }
+  at
+}
+
+fn Model.set_limit(edit self, customer: Int, limit: Int) {
+  var over = List<Int>()
+  for gang in @gangs.filter(each => not each.is_printed) {
+    for job in gang.plan.jobs {
+      if @orders[job.0].customer == customer and @extra(job, gang.plan.percent, gang.run) > limit {
+        over.push(job.0)
+      }
+    }
+  }
+
+  if not over.is_empty() {
+    fail Answer { status: 409, code: "over_limit", named: over.sorted() }
+  }
+
+  @limits[customer - 1] = limit
+}
+
+fn Model.carry_out(edit self, request: Request, new_id: Int) -> Answer {
+  match request {
+    :plan(plan) => {
+      gang = Gang { id: new_id, version: 1, plan, run: @judge(none, plan) }
+      @gangs.push(gang)
+      Answer { status: 201, sheet: @show(gang) }
+    }
+    :replan(seen, plan) => {
+      at = @open(seen)
+      run = @judge(seen.id, plan)
+      @gangs[at] = Gang { ..@gangs[at], version: seen.version + 1, plan, run }
+      Answer { status: 200, sheet: @show(@gangs[at]) }
+    }
+    :print(seen) => {
+      at = @open(seen)
+      if @gangs[at].plan.jobs.is_empty() { fail Answer { status: 409, code: "sheet_empty" } }
+      @gangs[at] = Gang { ..@gangs[at], version: seen.version + 1, is_printed: true }
+      Answer { status: 200, sheet: @show(@gangs[at]) }
+    }
+    :discard(seen) => {
+      at = @open(seen)
+      _ = @gangs.remove(at)
+      Answer { status: 204 }
+    }
+    :set_limit(customer, limit) => {
+      @set_limit(customer, limit)
+      Answer { status: 200 }
+    }
+  }
+}
+
+// The server chooses a new sheet's id, and that's all that the model takes from its answer.
+pub fn Model.answer(edit self, request: Request, given: Answer) -> Answer {
+  @carry_out(request, given.sheet?.id else 0) catch refusal { refusal }
+}
+
+fn Model.show(self, gang: Gang) -> Sheet {
+  Sheet {
+    id: gang.id,
+    version: gang.version,
+    is_printed: gang.is_printed,
+    spoilage_percent: Percent.units(gang.plan.percent * 100),
+    run_length: gang.run,
+    empty_slots: sheet_slots - gang.plan.jobs.sum(job => job.1),
+    jobs: gang.plan.jobs.sorted().map(job => {
+      overrun = @extra(job, gang.plan.percent, gang.run)
+      JobOnSheet { job_id: job.0, slots: job.1, copies: @orders[job.0].quantity + overrun, overrun }
+    }),
+  }
+}
+
+fn Model.offers(self, gang: Gang) -> List<Offer> {
+  var offers = List<Offer>()
+  for job_id in @orders.keys().filter(id => @place_of(id) is none) {
+    for slots in 1..=sheet_slots {
+      added = Plan { ..gang.plan, jobs: gang.plan.jobs + [(job_id, slots)] }
+      run_length = @judge(gang.id, added) catch _ { continue }
+      offers.push(Offer { sheet_id: gang.id, job_id, slots, run_length })
+    }
+  }
+
+  offers
+}
+
+pub fn Model.view(self) -> View {
+  gangs = @gangs.sorted_by(gang => gang.id)
+  View {
+    limits: @limits,
+    jobs: @orders.keys().map(id => {
+      place = @place_of(id)
+      Job { id, sheet_id: place.map(each => each.0), slots: place.map(each => each.1) }
+    }),
+    sheets: gangs.map(gang => @show(gang)),
+    offers: gangs.filter(gang => not gang.is_printed).flat_map(gang => @offers(gang)),
+  }
+}
+
+// ## The server
+
+// Enters these customers and orders, and returns the model of a shop that has them.
+pub fn set_up(staff: Shop, limits: [Int], orders: [Order]) -> Model {
+  for limit in limits { _ = shop.add_customer(staff.sales, limit) }
+  entered = Map.of(orders, order => {
+    paper_id = if order.is_kraft { 2 } else { 1 }
+    (shop.order(staff.sales, order.customer, order.quantity, paper_id).int_at("id"), order)
+  })
+
+  Model { limits, orders: entered, gangs: [] }
+}
+
+pub fn send(staff: Shop, request: Request) -> Reply {
+  match request {
+    :plan(plan) => shop.gang(staff.planner, sheet_slots, plan.jobs, spoilage(plan))
+    :replan(seen, plan) =>
+      shop.regang(staff.planner, seen.id, seen.version, plan.jobs, spoilage(plan))
+    :print(seen) => shop.print(staff.planner, seen.id, seen.version)
+    :discard(seen) => staff.planner.delete("/sheets/{seen.id}?version={seen.version}")
+    :set_limit(customer, limit) =>
+      staff.sales.patch("/customers/{customer}", json.object().put("overrun_limit", limit).finish())
+  }
+}
+
+fn spoilage(plan: Plan) -> Percent { Percent.units(plan.percent * 100) }
+
+data NamedJob is Json { job_id: Int }
+data Refusal is Json { code: Text = "", jobs: List<NamedJob> = [] }
+
+pub fn answer_in(reply: Reply) -> Answer {
+  status = reply.status()
+  if status < 400 {
+    return Answer { status, sheet: json.try_decode<Sheet>(reply.body) }
+  }
+
+  refusal = json.decode<Refusal>(reply.body)
+  Answer { status, code: refusal.code, named: refusal.jobs.map(job => job.job_id) }
+}
+
+data Customer is Json { overrun_limit: Int }
+data Listed is Json { id: Int }
+data Fit is Json { slots: Int, run_length: Int }
+data Candidate is Json { job_id: Int, options: List<Fit> }
+
+fn items<T: Json + Owned>(staff: Shop, path: Str) -> List<T> {
+  json.decode<List<T>>(staff.planner.get(path).json_at("items"))
+}
+
+pub fn look_at(staff: Shop) -> View {
+  sheets = items<Listed>(staff, "/sheets")
+    .map(listed => json.decode<Sheet>(staff.planner.get("/sheets/{listed.id}").body))
+
+  var offers = List<Offer>()
+  for sheet in sheets.filter(each => not each.is_printed) {
+    for candidate in items<Candidate>(staff, "/sheets/{sheet.id}/candidates") {
+      for fit in candidate.options {
+        offers.push(Offer {
+          sheet_id: sheet.id,
+          job_id: candidate.job_id,
+          slots: fit.slots,
+          run_length: fit.run_length,
+        })
+      }
+    }
+  }
+
+  limits = items<Customer>(staff, "/customers").map(customer => customer.overrun_limit)
+  View { limits, jobs: items<Job>(staff, "/jobs"), sheets, offers }
+}
+
+// Sends a request to both, which have to give the same answer. Returns its status.
+pub fn Model.follow(edit self, staff: Shop, request: Request) -> Int {
+  given = answer_in(send(staff, request))
+  expect given == @answer(request, given)
+  given.status
+}
