@@ -2,29 +2,61 @@
 // after each one.
 import keys
 import server/scenarios
-import ./model { Model, Order, Plan, Request, Seen }
-import ./shop
+import ./model { Model, Order, Plan, Request, Seen, Setup }
+import ./shop { Percent }
 
 with scenarios
 with Keys, keys.KeyChecks = shop.secrets()
 
-const job_count = 6
+// ## The orders
+
+const job_count = 7
 
 type Small = Int where 1 <= it <= 12
 type Limit = Int where 0 <= it <= 12
+type Ink = Int where 1 <= it <= 3
+type Inks = List<Ink> where 1 <= it.size <= 4
+
+// Most orders match, or few plans would be accepted. The fifth is on another paper, and the last
+// two have `odd_inks`, which may be more inks, fewer, others, or the same in another order.
+data Orders { quantities: [Small; job_count], inks: Inks, odd_inks: Inks }
+
+fn Orders.get(self, at: Int) -> Order {
+  inks = (if at < 5 { @inks } else { @odd_inks }).map(ink => Int(ink))
+  setup = Setup {
+    paper_id: if at == 4 { 2 } else { 1 },
+    ink_ids: if at % 2 == 0 { inks } else { inks.reversed() },
+  }
+
+  Order { customer: 1 + at % 2, quantity: @quantities[at], setup }
+}
+
+// ## The requests
+
 type Pick = Int where 0 <= it < job_count
 type Width = Int where 1 <= it <= 3
 type Waste = Int where 0 <= it <= 80
-data Draft { first: (Pick, Width), second: (Pick, Width)?, third: (Pick, Width)?, percent: Waste }
+type Hundredths = Int where 0 <= it <= 99
 
+data Draft {
+  first: (Pick, Width),
+  second: (Pick, Width)?,
+  third: (Pick, Width)?,
+  percent: (Waste, Hundredths),
+}
+
+// A new sheet has its first job's paper and inks, unless it's `like` another's.
 type Action =
-  | plan(Draft)
+  | plan(Draft, like: Pick?)
+  | plan_nothing(like: Pick)
   | replan(Pick, Draft)
+  | replan_stale(Pick, Draft)
   | print(Pick)
   | discard(Pick)
   | set_limit(Bool, Limit)
+  | cancel(Pick)
 
-type Actions = List<Action> where it.size <= 12
+type Actions = List<Action> where it.size <= 16
 
 fn Draft.plan(self) -> Plan {
   var jobs = List<(Int, Int)>()
@@ -33,42 +65,61 @@ fn Draft.plan(self) -> Plan {
     if not jobs.any(job => job.0 == pick + 1) { jobs.push((pick + 1, width)) }
   }
 
-  Plan { jobs, percent: @percent }
+  Plan { jobs, percent: Percent.units(@percent.0 * 100 + @percent.1) }
 }
 
 // One of the sheets, or if there are none, one that doesn't exist.
-fn pick_sheet(plain: Model, pick: Pick) -> Seen {
+fn pick_sheet(plain: Model, pick: Pick, versions_behind: Int = 0) -> Seen {
   if plain.gangs.is_empty() { return Seen { id: 99, version: 1 } }
   gang = plain.gangs[pick % plain.gangs.size]
-  Seen { id: gang.id, version: gang.version }
+  Seen { id: gang.id, version: gang.version - versions_behind }
 }
 
-fn Action.request(self, plain: Model) -> Request {
+fn Action.request(self, orders: Orders, plain: Model) -> Request {
   match self {
-    :plan(draft) => :plan(draft.plan())
+    :plan(draft, like) => :plan(orders.get(like else draft.first.0).setup, draft.plan())
+    :plan_nothing(like) => :plan(orders.get(like).setup, Plan { jobs: [] })
     :replan(pick, draft) => :replan(pick_sheet(plain, pick), draft.plan())
+    :replan_stale(pick, draft) => :replan(pick_sheet(plain, pick, versions_behind: 1), draft.plan())
     :print(pick) => :print(pick_sheet(plain, pick))
     :discard(pick) => :discard(pick_sheet(plain, pick))
     :set_limit(is_first, limit) => :set_limit(if is_first { 1 } else { 2 }, limit)
+    :cancel(pick) => :cancel(pick + 1)
   }
 }
 
-test "the server agrees with a plain model" (
-  quantities: [Small; job_count],
-  limit: Limit,
-  actions: Actions,
-) {
+test "the server agrees with a plain model" (orders: Orders, limit: Limit, actions: Actions) {
   set_time_limit(120s)
   shop.with_shop(staff => {
-    orders = List.filled_by(job_count, at => Order {
-      customer: 1 + at % 2,
-      quantity: quantities[at],
-      is_kraft: at == 4,
-    })
-
-    var plain = model.set_up(staff, [12, limit], orders)
+    var plain = model.set_up(staff, [12, limit], List.filled_by(job_count, at => orders.get(at)))
     for action in actions {
-      _ = plain.follow(staff, action.request(plain))
+      _ = plain.follow(staff, action.request(orders, plain))
+      expect model.look_at(staff) == plain.view()
+    }
+  })
+}
+
+// Generated requests seldom go this deep.
+test "a printed sheet reads the same after its limit is lowered and its neighbors change" {
+  shop.with_shop(staff => {
+    orders = [9, 12, 12].map(quantity => Order { customer: 1, quantity })
+    var plain = model.set_up(staff, [3], orders)
+    steps: List<(Request, Int)> = [
+      (:plan(Setup {}, Plan { jobs: [(2, 1), (1, 1)], percent: 7.69 }), 201),
+      (:plan(Setup {}, Plan { jobs: [(3, 1)], percent: 7.7 }), 201),
+      (:set_limit(1, 2), 409),
+      (:print(Seen { id: 1, version: 1 }), 200),
+      (:set_limit(1, 0), 200),
+      (:cancel(1), 409),
+      (:replan(Seen { id: 2, version: 1 }, Plan { jobs: [(2, 1)] }), 409),
+      (:discard(Seen { id: 1, version: 2 }), 409),
+      (:discard(Seen { id: 2, version: 1 }), 204),
+      (:cancel(3), 204),
+      (:plan(Setup {}, Plan { jobs: [(3, 1)] }), 400),
+    ]
+
+    for (request, status) in steps {
+      expect plain.follow(staff, request) == status
       expect model.look_at(staff) == plain.view()
     }
   })

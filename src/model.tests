@@ -8,18 +8,22 @@ import ./shop { Percent, Shop }
 
 pub const sheet_slots = 5
 
+// The inks are as they're sent: in any order, and perhaps with repeats.
+pub data Setup { paper_id: Int = 1, ink_ids: List<Int> = [1, 2] }
+
 // `jobs` has each job's id and slots.
-pub data Plan { jobs: List<(Int, Int)>, percent: Int = 0 }
+pub data Plan { jobs: List<(Int, Int)>, percent: Percent = 0 }
 
 // A sheet, and the version of it that a planner saw.
 pub data Seen { id: Int, version: Int }
 
 pub type Request =
-  | plan(Plan)
+  | plan(Setup, Plan)
   | replan(Seen, Plan)
   | print(Seen)
   | discard(Seen)
   | set_limit(customer: Int, limit: Int)
+  | cancel(job_id: Int)
 
 data JobOnSheet is Json { job_id: Int, slots: Int, copies: Int, overrun: Int }
 
@@ -27,6 +31,8 @@ data Sheet is Json {
   id: Int,
   version: Int,
   is_printed: Bool,
+  paper_id: Int,
+  ink_ids: List<Int>,
   spoilage_percent: Percent,
   run_length: Int,
   empty_slots: Int,
@@ -44,8 +50,16 @@ pub data View { limits: List<Int>, jobs: List<Job>, sheets: List<Sheet>, offers:
 
 // ## The model
 
-pub data Order { customer: Int, quantity: Int, is_kraft: Bool = false }
-pub data Gang { id: Int, version: Int, plan: Plan, run: Int, is_printed: Bool = false }
+pub data Order { customer: Int, quantity: Int, setup: Setup = Setup {} }
+
+pub data Gang {
+  id: Int,
+  version: Int,
+  setup: Setup,
+  plan: Plan,
+  run: Int,
+  is_printed: Bool = false,
+}
 
 // A customer's id is one more than their position.
 pub data Model { limits: List<Int>, orders: Map<Int, Order>, gangs: List<Gang> }
@@ -53,19 +67,23 @@ pub data Model { limits: List<Int>, orders: Map<Int, Order>, gangs: List<Gang> }
 // The tests' orders are small enough that none needs more.
 const longest_run = 100
 
-fn Model.extra(self, job: (Int, Int), percent: Int, run: Int) -> Int {
+fn Model.extra(self, job: (Int, Int), percent: Percent, run: Int) -> Int {
   var spoiled = 0
-  while spoiled * 100 < run * percent { spoiled += 1 }
+  while spoiled * 10_000 < run * percent.units { spoiled += 1 }
   (run - spoiled) * job.1 - @orders[job.0].quantity
 }
 
-fn Model.run(self, jobs: [(Int, Int)], percent: Int) -> Int? {
+fn Model.run(self, jobs: [(Int, Int)], percent: Percent) -> Int? {
   for run in 0..=longest_run {
     suits = jobs.all(job => 0 <= @extra(job, percent, run) <= @limits[@orders[job.0].customer - 1])
     if suits { return run }
   }
 
   none
+}
+
+fn Setup.matches(self, other: Setup) -> Bool {
+  @paper_id == other.paper_id and Set.of(@ink_ids) == Set.of(other.ink_ids)
 }
 
 // The sheet that a job is on, and its slots there.
@@ -78,14 +96,19 @@ fn Model.place_of(self, job_id: Int) -> (Int, Int)? {
 }
 
 // Returns the run length, or fails with the refusal.
-fn Model.judge(self, sheet_id: Int?, plan: Plan) -> Int {
+fn Model.judge(self, sheet_id: Int?, setup: Setup, plan: Plan) -> Int {
   ids = plan.jobs.map(job => job.0)
+  unknown = ids.filter(id => not @orders.has(id))
+  if not unknown.is_empty() {
+    fail Answer { status: 400, code: "unknown_job", named: unknown }
+  }
+
   taken = ids.filter(id => @place_of(id) is some((on, _)) and on != sheet_id)
   if not taken.is_empty() {
     fail Answer { status: 409, code: "job_committed", named: taken }
   }
 
-  others = ids.filter(id => @orders[id].is_kraft)
+  others = ids.filter(id => not @orders[id].setup.matches(setup))
   if not others.is_empty() { fail Answer { status: 422, code: "mismatch", named: others } }
   if plan.jobs.sum(job => job.1) > sheet_slots {
     fail Answer { status: 422, code: "too_many_slots" }
@@ -126,14 +149,14 @@ fn Model.set_limit(edit self, customer: Int, limit: Int) {
 
 fn Model.carry_out(edit self, request: Request, new_id: Int) -> Answer {
   match request {
-    :plan(plan) => {
-      gang = Gang { id: new_id, version: 1, plan, run: @judge(none, plan) }
+    :plan(setup, plan) => {
+      gang = Gang { id: new_id, version: 1, setup, plan, run: @judge(none, setup, plan) }
       @gangs.push(gang)
       Answer { status: 201, sheet: @show(gang) }
     }
     :replan(seen, plan) => {
       at = @open(seen)
-      run = @judge(seen.id, plan)
+      run = @judge(seen.id, @gangs[at].setup, plan)
       @gangs[at] = Gang { ..@gangs[at], version: seen.version + 1, plan, run }
       Answer { status: 200, sheet: @show(@gangs[at]) }
     }
@@ -152,6 +175,12 @@ fn Model.carry_out(edit self, request: Request, new_id: Int) -> Answer {
       @set_limit(customer, limit)
       Answer { status: 200 }
     }
+    :cancel(job_id) => {
+      if not @orders.has(job_id) { fail Answer { status: 404 } }
+      if @place_of(job_id) is not none { fail Answer { status: 409, code: "job_committed" } }
+      @orders.retain((id, _) => id != job_id)
+      Answer { status: 204 }
+    }
   }
 }
 
@@ -165,7 +194,9 @@ fn Model.show(self, gang: Gang) -> Sheet {
     id: gang.id,
     version: gang.version,
     is_printed: gang.is_printed,
-    spoilage_percent: Percent.units(gang.plan.percent * 100),
+    paper_id: gang.setup.paper_id,
+    ink_ids: Set.of(gang.setup.ink_ids).keys().sorted(),
+    spoilage_percent: gang.plan.percent,
     run_length: gang.run,
     empty_slots: sheet_slots - gang.plan.jobs.sum(job => job.1),
     jobs: gang.plan.jobs.sorted().map(job => {
@@ -180,7 +211,7 @@ fn Model.offers(self, gang: Gang) -> List<Offer> {
   for job_id in @orders.keys().filter(id => @place_of(id) is none) {
     for slots in 1..=sheet_slots {
       added = Plan { ..gang.plan, jobs: gang.plan.jobs + [(job_id, slots)] }
-      run_length = @judge(gang.id, added) catch _ { continue }
+      run_length = @judge(gang.id, gang.setup, added) catch _ { continue }
       offers.push(Offer { sheet_id: gang.id, job_id, slots, run_length })
     }
   }
@@ -207,8 +238,8 @@ pub fn Model.view(self) -> View {
 pub fn set_up(staff: Shop, limits: [Int], orders: [Order]) -> Model {
   for limit in limits { _ = shop.add_customer(staff.sales, limit) }
   entered = Map.of(orders, order => {
-    paper_id = if order.is_kraft { 2 } else { 1 }
-    (shop.order(staff.sales, order.customer, order.quantity, paper_id).int_at("id"), order)
+    Setup { paper_id, ink_ids } = order.setup
+    (shop.order(staff.sales, order.customer, order.quantity, paper_id, ink_ids).int_at("id"), order)
   })
 
   Model { limits, orders: entered, gangs: [] }
@@ -216,17 +247,17 @@ pub fn set_up(staff: Shop, limits: [Int], orders: [Order]) -> Model {
 
 pub fn send(staff: Shop, request: Request) -> Reply {
   match request {
-    :plan(plan) => shop.gang(staff.planner, sheet_slots, plan.jobs, spoilage(plan))
+    :plan(setup, plan) =>
+      shop.gang(staff.planner, sheet_slots, plan.jobs, plan.percent, setup.paper_id, setup.ink_ids)
     :replan(seen, plan) =>
-      shop.regang(staff.planner, seen.id, seen.version, plan.jobs, spoilage(plan))
+      shop.regang(staff.planner, seen.id, seen.version, plan.jobs, plan.percent)
     :print(seen) => shop.print(staff.planner, seen.id, seen.version)
     :discard(seen) => staff.planner.delete("/sheets/{seen.id}?version={seen.version}")
     :set_limit(customer, limit) =>
       staff.sales.patch("/customers/{customer}", json.object().put("overrun_limit", limit).finish())
+    :cancel(job_id) => staff.sales.delete("/jobs/{job_id}")
   }
 }
-
-fn spoilage(plan: Plan) -> Percent { Percent.units(plan.percent * 100) }
 
 data NamedJob is Json { job_id: Int }
 data Refusal is Json { code: Text = "", jobs: List<NamedJob> = [] }

@@ -86,10 +86,17 @@ fn plan_of(jobs: [(Int, Int)], spoilage: Percent) -> json.Writer {
     .put("jobs", jobs.map(((job_id, slots)) => Share { job_id, slots }))
 }
 
-// The sheet has `order`'s usual paper and inks.
-pub fn gang(planner: TestClient, slots: Int, jobs: [(Int, Int)], spoilage: Percent = 0) -> Reply {
-  ink_ids: List<Int> = [2, 1]
-  body = plan_of(jobs, spoilage).put("paper_id", 1).put("ink_ids", ink_ids).put("slots", slots)
+// By default, the sheet has `order`'s usual paper and inks.
+pub fn gang(
+  planner: TestClient,
+  slots: Int,
+  jobs: [(Int, Int)],
+  spoilage: Percent = 0,
+  paper_id: Int = 1,
+  ink_ids: [Int] = [2, 1],
+) -> Reply {
+  body =
+    plan_of(jobs, spoilage).put("paper_id", paper_id).put("ink_ids", ink_ids).put("slots", slots)
   planner.post("/sheets", body.finish())
 }
 
