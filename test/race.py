@@ -1,5 +1,6 @@
 #!/usr/bin/env python3
-"""Eight planners on two copies of the server want the same jobs at once. Each job goes to one."""
+"""Eight planners on two copies of the server want the same jobs at once, for new sheets and for
+their own, while sales staff cancel them. Each job goes to one."""
 from concurrent.futures import ThreadPoolExecutor
 
 from service import ADMIN, PORT, call, hire, ok, server
@@ -15,25 +16,64 @@ with server(PORT), server(PORT + 1), ThreadPoolExecutor(8) as pool:
         job = {"customer_id": 1, "title": "Cards", "quantity": 100, **setup}
         return ok(sales, "POST", "/jobs", job)["id"]
 
+    def shares(job_ids):
+        return {"spoilage_percent": 5, "jobs": [{"job_id": each, "slots": 1} for each in job_ids]}
+
     def plan(at, job_ids):
-        jobs = [{"job_id": job_id, "slots": 1} for job_id in job_ids]
-        sheet = {"slots": 4, "spoilage_percent": 5, "jobs": jobs, **setup}
+        sheet = {"slots": 4, **shares(job_ids), **setup}
         return call(planners[at], "POST", "/sheets", sheet, PORT + at % 2)
 
-    for _ in range(20):
-        # Each wants a job that the planner before them wants, and one that the next does.
+    def replan(at, sheet, job_ids):
+        body = {"version": sheet["version"], **shares(job_ids)}
+        return call(planners[at], "PUT", f"/sheets/{sheet['id']}/plan", body, PORT + at % 2)
+
+    def jobs_on(sheet):
+        return [job["job_id"] for job in sheet["jobs"]]
+
+    def read(sheet):
+        return ok(sales, "GET", f"/sheets/{sheet['id']}")
+
+    def race_around_ring(send):
+        """Each wants a job that the planner before them wants, and one that the next does."""
         ring = [order() for _ in range(8)]
-        replies = list(pool.map(lambda at: plan(at, [ring[at], ring[at - 1]]), range(8)))
+        replies = list(pool.map(lambda at: send(at, [ring[at], ring[at - 1]]), range(8)))
 
         promised = {}
         for status, reply in replies:
-            if status != 201:
+            if status >= 300:
                 assert (status, reply.get("code")) == (409, "job_committed"), (status, reply)
                 continue
-            for job in reply["jobs"]:
-                assert job["job_id"] not in promised, "a job was committed twice"
-                promised[job["job_id"]] = reply["id"]
+            for job_id in jobs_on(reply):
+                assert job_id not in promised, "a job was committed twice"
+                promised[job_id] = reply["id"]
 
         assert len(promised) >= 6, "a planner was refused though their jobs were free"
         for job_id in ring:
             assert ok(sales, "GET", f"/jobs/{job_id}")["sheet_id"] == promised.get(job_id)
+        return replies
+
+    def race_with_cancel(sheet):
+        """The plan and the cancel go to different copies of the server."""
+        wanted = order()
+        planning = pool.submit(replan, 0, sheet, [wanted])
+        canceling = pool.submit(call, sales, "DELETE", f"/jobs/{wanted}", None, PORT + 1)
+        (planned, plan_reply), (canceled, cancel_reply) = planning.result(), canceling.result()
+
+        if planned == 200:
+            assert (canceled, cancel_reply["code"]) == (409, "job_committed"), cancel_reply
+            assert read(sheet) == plan_reply and jobs_on(plan_reply) == [wanted]
+        else:
+            assert (planned, plan_reply["code"], canceled) == (400, "unknown_job", 204), plan_reply
+            assert read(sheet) == sheet and call(sales, "GET", f"/jobs/{wanted}")[0] == 404
+
+    for _ in range(20):
+        assert {status for status, _ in race_around_ring(plan)} == {201, 409}
+
+    sheets = [plan(at, [order()])[1] for at in range(8)]
+    for _ in range(20):
+        replies = race_around_ring(lambda at, job_ids: replan(at, sheets[at], job_ids))
+        sheets = [reply if status == 200 else old for (status, reply), old in zip(replies, sheets)]
+        assert [read(sheet) for sheet in sheets] == sheets
+
+    for _ in range(50):
+        race_with_cancel(read(sheets[0]))
