@@ -49,6 +49,10 @@ pub fn of_plan(refusal: Refusal, sheet: Sheet) -> error.Error {
       is_refusal(result, 422, "no_run_length") and names(result, named.map(placed => placed.job.id))
   }
 
+  claim if refusal is :no_run_length(named) {
+    attached_jobs(result) == named.map(placed => with_range(placed, sheet))
+  }
+
   match refusal {
     :taken(named) => naming(
       error.conflict("These jobs are committed to another sheet.", code: "job_committed"),

@@ -84,6 +84,7 @@ fn replan(planner: Planner, edit tx: Tx, id: Int, new: NewPlan) -> SheetView {
   }
 
   claim before commit_plan(_, _, _, shares) { check_version returned _ and shares == new.jobs }
+  claim before pair_up(_, _) { check_version returned _ }
 
   // Whichever of them refuses, that's the reply.
   claim every sheet_rows.find_unprinted failed e { fails e }
@@ -105,6 +106,8 @@ fn replan(planner: Planner, edit tx: Tx, id: Int, new: NewPlan) -> SheetView {
 data Seen is Json { version: Int }
 
 fn mark_printed(planner: Planner, edit tx: Tx, id: Int, seen: Seen) -> SheetView {
+  claim before check_version(_, version) { version == seen.version }
+
   sheet = sheet_rows.find_unprinted(edit tx, id)
   start_next_version(edit tx, planner, sheet, seen.version)
   if sheet.run_length == 0 {
@@ -118,6 +121,8 @@ fn mark_printed(planner: Planner, edit tx: Tx, id: Int, seen: Seen) -> SheetView
 data SeenInQuery is http.Query { version: Int }
 
 fn discard(planner: Planner, edit tx: Tx, id: Int, seen: SeenInQuery) {
+  claim before check_version(_, version) { version == seen.version }
+
   check_version(sheet_rows.find_unprinted(edit tx, id), seen.version)
   release_jobs(edit tx, planner, id)
   tx.must_change("delete from {access.sheets_to_change(planner)} where id = {id}")
