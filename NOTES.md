@@ -21,6 +21,7 @@
 6. A waiting job is offered for a sheet's empty slots exactly when adding it would be accepted.
 7. Nobody gets in without a token. Only sales staff change customers and orders, and only planners
    change sheets.
+8. A printed sheet never changes, and nor do its jobs.
 
 ## Other rules
 - Inks match only if they're the same set, in any order. A job with fewer inks than the sheet

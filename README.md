@@ -81,21 +81,53 @@ A refusal has an `error` to read. These also have a `code`, and some list the `j
 
 ## What's proved, and what isn't
 
-**Proved,** of the functions that decide a plan (src/runs.stet and src/plans.stet), for any sheet and
-jobs that they're given:
-- An accepted plan's run covers every order after spoilage, passes nobody's overrun limit, and is the
-  shortest that does.
+**Proved,** of the functions that decide a plan (src/runs.stet and src/plans.stet), for any sheet
+and jobs that they're given:
+- An accepted plan's run covers every order after spoilage, passes nobody's overrun limit, and is
+  the shortest that does.
 - Its jobs have the sheet's paper and inks, fit in its slots, and aren't on another sheet.
 - A plan that can keep those rules is never refused.
 - A refusal for the run length names at least one job. It names exactly those that no run suits, and
   those that can't share a run with some other job that one does suit.
+- A plan is refused for the first that it has of these: a job on another sheet, a mismatch, too many
+  slots, no run length. The first two name every job with that fault, and no other.
 - A waiting job is offered a number of slots exactly when the plan with it added keeps those rules,
   and the offer has that plan's shortest run.
 
-**Checked by the database at each commit,** and tested with writes that break it: a job is on at most
-one sheet, whose paper and inks it has, and isn't moved straight to another. A sheet isn't overfilled.
-An unprinted sheet's run suits each of its jobs, and a printed sheet never changes.
+**Proved,** of the refusals, for whatever rows the database returned:
+- Each of those four gets the status and code in the table above, and keeps its list of jobs. A
+  job's `shortest_run` and `longest_run` span just the runs that suit it. Writing the reply is only
+  tested.
+- A printed sheet comes before a stale version, that before an unknown job, and that before those
+  four. `unknown_job` names exactly the plan's jobs that weren't found.
+- The check of a lower limit refuses exactly when one of the jobs that it's given would pass it, and
+  names those. That it's made, and on the right jobs, is only tested.
 
-**Only tested:** reading those sheets and jobs from the database, saving plans, finding and paging
-the waiting jobs, the replies, tokens and roles. The tests compare the server with a plain model of
-the spec, race planners under simulated faults and on two real servers, and send the largest requests.
+**Proved,** of every route, including any that's added later (src/main.stet and src/access.stet):
+- It asks for a token, unless it's `GET /healthz`. If it's for sales staff or for planners, no other
+  role is let in. Finding a token's owner, and which role each route is for, are only tested.
+- It only saves a plan that was accepted in the same transaction, with the run that was worked out.
+- Unless it has just added a sheet, it changes no sheet and places no job until it has found a sheet
+  unprinted, and has checked its version. Today's routes are proved to check it against the
+  request's.
+
+Those proofs see which functions are called, and not what their SQL does. So they don't show that a
+statement reads or writes the right rows.
+
+**Checked by the database at each commit,** whoever writes, and tested with writes that break it:
+- A job starts out waiting. It's on at most one sheet, whose paper and inks it has, and isn't moved
+  straight to another or deleted from one. A sheet isn't overfilled.
+- A sheet's run suits each of its jobs, up to and including the commit that prints it. An empty
+  sheet can't be printed.
+- A printed sheet is never changed or deleted, and its jobs never change, leave or are added to. A
+  customer's limit may then be lowered below what was printed.
+
+**Only tested:** reading sheets and jobs from the database, the statements that save a plan, finding
+and paging the waiting jobs, refusing a job that's listed twice, and the replies. The tests:
+- Compare the server with a plain model of the spec (src/model.tests), on generated orders of up to
+  12 copies, sets of inks and hundredths of spoilage. After each plan, printing, discard,
+  cancellation or new limit, they compare the reply, the jobs, every sheet and its candidates.
+- Send two changes at once, which have to end as the model says they would one at a time
+  (src/races.tests). The races for one job, between two sheets or between a plan and a cancellation,
+  also run in other orders, under simulated faults and on two real servers.
+- Call every route as every role, and send the largest requests.
