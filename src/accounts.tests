@@ -1,5 +1,6 @@
 import keys
-import server/scenarios { anonymous }
+import tasks
+import server/scenarios { anonymous, wait }
 import ./shop { admin, hire, with_server, with_token }
 
 with scenarios
@@ -36,5 +37,21 @@ test "a token ends when it's replaced or revoked" {
 
     expect admin().delete("/accounts/2/token").status() == 204
     expect second.get("/accounts").status() == 401
+  })
+}
+
+test "an admin who's revoked during a slow request doesn't get a new token by it" {
+  with_server(() => {
+    eve = hire("eve", "admin")
+    (renewed, revoked) = tasks.all(
+      () => eve.with_slow_body(1s).post("/accounts/2/token", `{}`),
+      () => {
+        wait(300ms)
+        admin().delete("/accounts/2/token")
+      },
+    )
+
+    expect revoked.status() == 204
+    expect renewed.status() == 401
   })
 }
