@@ -1,6 +1,7 @@
 import keys
 import tasks
-import server/scenarios { anonymous, wait }
+import server/scenarios { TestClient, anonymous, fill_in_path, served_routes, wait }
+import server/test_db
 import ./shop { admin, hire, with_server, with_token }
 
 with scenarios
@@ -53,5 +54,63 @@ test "an admin who's revoked during a slow request doesn't get a new token by it
 
     expect revoked.status() == 204
     expect renewed.status() == 401
+  })
+}
+
+// Calls every route that needs a token, all at once, with nothing that it could act on.
+fn call_each_route(client: TestClient) -> List<(Text, Int)> {
+  routes = served_routes().filter(route => route.1 != "/healthz")
+  tasks.map_index(routes.size, at => {
+    (method, pattern) = routes[at]
+    ("{method} {pattern}", client.call(method, fill_in_path(pattern, ["99"])[0], `{}`).status())
+  })
+}
+
+test "no route serves a request whose token was revoked or replaced while it arrived" {
+  with_server(() => {
+    eve = hire("eve", each("sales", "planner", "admin")).with_slow_body(1s)
+    ending = each("DELETE", "POST")
+    usual = call_each_route(eve)
+    expect usual.size >= 22 and usual.all(((_, status)) => status is 200 | 400 | 403 | 404)
+
+    (late, ended) = tasks.all(
+      () => call_each_route(eve),
+      () => {
+        wait(300ms)
+        admin().call(ending, "/accounts/2/token", "")
+      },
+    )
+
+    // Another role's route is refused before its body is read.
+    expect ended.status() < 300
+    expect late == usual.map(((route, status)) => (route, if status == 403 { 403 } else { 401 }))
+  })
+}
+
+test "an admin who renews their token just as it's revoked is left with none" {
+  set_time_limit(5m)
+  with_server(() => {
+    eve = hire("eve", "admin")
+    (renewed, revoked) = simulate(only: [], () => {
+      tasks.all(() => eve.post("/accounts/2/token", ""), () => admin().delete("/accounts/2/token"))
+    })
+
+    expect revoked.status() == 204 and renewed.status() is 201 | 401
+    expect test_db.rows("select id from account where token_hash is not null").is_empty()
+  })
+}
+
+test "when two admins revoke each other at once, one of them keeps their token" {
+  set_time_limit(5m)
+  with_server(() => {
+    admins = [hire("ann", "admin"), hire("eve", "admin")]
+    statuses = simulate(only: [], () => {
+      tasks.map_index(2, i => admins[i].delete("/accounts/{3 - i}/token").status())
+    })
+
+    expect statuses.sorted() == [204, 401]
+    for i, each_admin in admins {
+      expect each_admin.get("/accounts").status() == if statuses[i] == 204 { 200 } else { 401 }
+    }
   })
 }
