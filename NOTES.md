@@ -19,8 +19,9 @@
 5. A job is never committed to two sheets, however many planners try at once, and a job that has
    been printed is never planned again.
 6. A waiting job is offered for a sheet's empty slots exactly when adding it would be accepted.
-7. Nobody gets in without a token. Only sales staff change customers and orders, and only planners
-   change sheets.
+7. Nobody gets in without a token, and once one is revoked or replaced, no work starts under it, even
+   for a request that was already arriving. Only sales staff change customers and orders, and only
+   planners change sheets.
 8. A printed sheet never changes, and nor do its jobs.
 
 ## Other rules
@@ -28,6 +29,7 @@
   doesn't match.
 - An admin keeps the accounts, papers and inks, and can't act as sales staff or as a planner. The
   token in ADMIN_TOKEN has at least 16 bytes, and ends only when that setting is changed.
+- A request whose work has started when its token ends may still finish. It counts as coming first.
 - Any planner may change any unprinted sheet. Its paper, inks and number of slots are fixed.
 - A sheet may have no jobs. Its run length is then 0, and it can't be printed.
 - A job is whole on one sheet. To move it, take it off the first. To change an order, cancel it and

@@ -8,3 +8,7 @@ limits src/main.stet
   // One file says which rows a statement can reach.
   only src/access may use server/tables
   nobody may use db.unchecked
+
+  // A route takes one of that file's callers, which check that the token hasn't ended.
+  only src/access may use http.SignedIn.admit, http.Staff.admit, http.MaybeStaff.admit
+  nobody may use verbs.HasRole.admit

@@ -6,10 +6,11 @@ import json { Json }
 import keys
 import sql { Row }
 import server/auth
+import server/db { Tx }
 import server/http { SignedIn, Staff }
 import server/row_ids { Id }
 import server/tables
-import server/verbs { NoDatabase }
+import server/verbs
 
 // ## Callers
 
@@ -18,54 +19,99 @@ pub type Role = sales | planner | admin
 pub Role is Json
 pub Role is Row
 
-// Anyone who's signed in may read everything but the accounts.
-pub type Employee = SignedIn<Text>
+// The token that a request came with. `hash` is none for ADMIN_TOKEN, which isn't stored.
+pub type Token { account_id: Int, hash: [u8; 32]? }
 
-pub type Admin = Staff<Text>
+// The first migration adds this account.
+const admin_id = 1
+
+data TokenOwner is Row { id: Int, role: Role }
+
+// The first admin's token is a setting. Every other is stored, as its hash.
+pub fn sign_in(request: http.SignInRequest, admin_token: keys.Key) -> auth.SignIn<Token> {
+  proof = auth.verify_key("ADMIN_TOKEN", request.bearer(), admin_token) catch e {
+    return auth.key_unavailable(e)
+  }
+
+  if proof is not none {
+    return auth.by_proof_lookup_with_id(
+      proof,
+      _ => :found(Token { account_id: admin_id, hash: none }, Int(Role.admin)),
+      token => "{token.account_id}",
+    )
+  }
+
+  auth.by_hash_with_id(
+    request.bearer(),
+    hash => {
+      owner = Accounts.whole().find_by_token<TokenOwner>("token_hash", hash) else return :unknown
+      :found(Token { account_id: owner.id, hash }, Int(owner.role))
+    },
+    token => "{token.account_id}",
+  )
+}
+
+// `sign_in` runs as a request's headers arrive, and the token may end before its handler starts. So
+// each caller below looks again, in the handler's own transaction if it has one.
+fn check_token(edit tx: Tx, by: SignedIn<Token>) {
+  hash = by.id.hash else return
+  own = Accounts.readable(by.owner())
+  if tx.one<Int>("select id from {own} where token_hash = {hash}") is none {
+    fail error.new(401, "The token has been revoked or replaced.")
+  }
+}
+
+// Anyone who's signed in may read everything but the accounts.
+pub check Employee {}
+
+pub Employee is verbs.Caller<Token> {
+  checks = ["token"]
+  fn admit(take by: SignedIn<Token>, _given: (), edit tx: Tx) -> Employee {
+    claim succeeds == (check_token(_, by) returned _)
+
+    check_token(edit tx, by)
+    Employee {}
+  }
+}
+
+pub check Admin { staff: Staff<Token> }
+
+pub Admin is verbs.Caller<Token> {
+  checks = ["token"]
+  fn admit(take by: Staff<Token>, _given: (), edit tx: Tx) -> Admin {
+    claim succeeds == (check_token returned _)
+
+    check_token(edit tx, http.caller_of_staff(by))
+    Admin { staff: by }
+  }
+}
 
 pub check Sales {}
 
-pub Sales is verbs.Caller<Text> {
-  checks = ["sales"]
-  fn admit(take by: Employee, _given: (), edit _tx: NoDatabase) -> Sales {
-    claim succeeds == (by.role == Int(Role.sales))
+pub Sales is verbs.Caller<Token> {
+  checks = ["token", "sales"]
+  fn admit(take by: SignedIn<Token>, _given: (), edit tx: Tx) -> Sales {
+    claim succeeds == (by.role == Int(Role.sales) and check_token(_, by) returned _)
+    claim if by.role == Int(Role.sales) { check_token called }
 
     if by.role != Int(Role.sales) { fail error.forbidden("Only sales staff may do that.") }
+    check_token(edit tx, by)
     Sales {}
   }
 }
 
 pub check Planner {}
 
-pub Planner is verbs.Caller<Text> {
-  checks = ["planner"]
-  fn admit(take by: Employee, _given: (), edit _tx: NoDatabase) -> Planner {
-    claim succeeds == (by.role == Int(Role.planner))
+pub Planner is verbs.Caller<Token> {
+  checks = ["token", "planner"]
+  fn admit(take by: SignedIn<Token>, _given: (), edit tx: Tx) -> Planner {
+    claim succeeds == (by.role == Int(Role.planner) and check_token(_, by) returned _)
+    claim if by.role == Int(Role.planner) { check_token called }
 
     if by.role != Int(Role.planner) { fail error.forbidden("Only planners may do that.") }
+    check_token(edit tx, by)
     Planner {}
   }
-}
-
-// The first migration adds this account.
-const admin_id: Str = "1"
-
-data TokenOwner is Row { id: Int, role: Role }
-
-// The first admin's token is a setting. Every other is stored, as its hash.
-pub fn sign_in(request: http.SignInRequest, admin_token: keys.Key) -> auth.SignIn<Text> {
-  proof = auth.verify_key("ADMIN_TOKEN", request.bearer(), admin_token) catch e {
-    return auth.key_unavailable(e)
-  }
-
-  if proof is not none {
-    return auth.by_proof_lookup(proof, _ => :found(copy admin_id, Int(Role.admin)))
-  }
-
-  auth.by_hash(request.bearer(), hash => {
-    owner = Accounts.whole().find_by_token<TokenOwner>("token_hash", hash) else return :unknown
-    :found("{owner.id}", Int(owner.role))
-  })
 }
 
 // ## Tables
@@ -83,7 +129,7 @@ pub Accounts is row_ids.Table {
 }
 
 pub fn accounts(admin: Admin) -> sql.Writable<Accounts, sql.Everyone> {
-  Accounts.whole().for_staff(admin)
+  Accounts.whole().for_staff(admin.staff)
 }
 
 pub type Papers {}

@@ -81,7 +81,7 @@ test "no route serves a request whose token was revoked or replaced while it arr
       },
     )
 
-    // Another role's route is refused before its body is read.
+    // Another role's route is still refused for the role.
     expect ended.status() < 300
     expect late == usual.map(((route, status)) => (route, if status == 403 { 403 } else { 401 }))
   })
@@ -112,5 +112,15 @@ test "when two admins revoke each other at once, one of them keeps their token" 
     for i, each_admin in admins {
       expect each_admin.get("/accounts").status() == if statuses[i] == 204 { 200 } else { 401 }
     }
+  })
+}
+
+test "a retry under an account's new token isn't done twice" {
+  with_server(() => {
+    acme = `{"name":"Acme","overrun_limit":5}`
+    first = hire("ann", "sales").with_header("idempotency-key", "k").post("/customers", acme)
+    renewed = with_token("ann", admin().post("/accounts/2/token", "").text_at("token"))
+    expect renewed.with_header("idempotency-key", "k").post("/customers", acme).body == first.body
+    expect renewed.get("/customers").int_at("items.size") == 1
   })
 }

@@ -7,7 +7,7 @@ import ./access { Planner }
 import ./plans { Fit, Job }
 import ./sheet_rows
 
-pub fn add_routes(edit router: http.Router<Text>) {
+pub fn add_routes(edit router: http.Router<access.Token>) {
   router.query("GET /sheets/:id/candidates", list_candidates)
 }
 

@@ -9,7 +9,7 @@ import server/verbs { Verbs }
 import ./access { Admin, Employee, Inks, Papers }
 import ./fields { Name, Paging }
 
-pub fn add_routes(edit router: http.Router<Text>) {
+pub fn add_routes(edit router: http.Router<access.Token>) {
   router.read("GET /papers", list_papers)
   router.change("POST /papers", add_paper)
   router.read("GET /inks", list_inks)

@@ -12,7 +12,7 @@ import ./fields { Name, Paging }
 import ./refusals
 import ./runs { OverrunLimit, Quantity, RunLength, Slots, Spoilage }
 
-pub fn add_routes(edit router: http.Router<Text>) {
+pub fn add_routes(edit router: http.Router<access.Token>) {
   router.read("GET /customers", list_customers)
   router.query("GET /customers/:id", show_customer)
   router.change("POST /customers", add_customer)

@@ -12,7 +12,7 @@ import ./catalog { InkChoice }
 import ./fields { Name, Paging }
 import ./runs { Quantity }
 
-pub fn add_routes(edit router: http.Router<Text>) {
+pub fn add_routes(edit router: http.Router<access.Token>) {
   router.read("GET /jobs", list_jobs)
   router.query("GET /jobs/:id", show_job)
   router.change("POST /jobs", add_job)

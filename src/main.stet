@@ -44,7 +44,7 @@ claim before access.jobs_to_place(_) inside db.change {
     or any sheets.check_version(sheet, _) returned _ { sheet_rows.find_unprinted returned sheet }
 }
 
-fn add_routes(edit router: http.Router<Text>) {
+fn add_routes(edit router: http.Router<access.Token>) {
   // Nobody gets in without a token.
   claim before http.Router.adds(_, route, _) {
     route.entry is :credential | :staff or route.text == "GET /healthz"

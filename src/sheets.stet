@@ -14,7 +14,7 @@ import ./refusals { is_refusal }
 import ./runs { RunLength, Slots, Spoilage }
 import ./sheet_rows { SheetRow }
 
-pub fn add_routes(edit router: http.Router<Text>) {
+pub fn add_routes(edit router: http.Router<access.Token>) {
   router.read("GET /sheets", list_sheets)
   router.query("GET /sheets/:id", show_sheet)
   router.change("POST /sheets", add_sheet)
