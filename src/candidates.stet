@@ -22,6 +22,9 @@ data Candidate is Json { job_id: Int, quantity: Int, options: List<Fit> }
 const batch_size = 500
 
 fn list_candidates(_: Planner, edit tx: Tx, id: Int, wanted: Wanted) -> Page<Candidate> {
+  // However many jobs are waiting, a request only does so much work.
+  claim waiting_jobs.calls.size <= 1 and plans.Room.fits.calls.size <= 2000
+
   sheet = sheet_rows.find_unprinted(edit tx, id).sheet()
   room = plans.room_on(sheet, sheet_rows.placements(edit tx, id))
   var page = Page<Candidate> { items: [], next: none }

@@ -55,3 +55,35 @@ test "pages of candidates are full, however many jobs between them don't fit" {
     expect job_ids(second, "items") == [1200] and not second.body.contains("next")
   })
 }
+
+test "the pages have every candidate once, and none looks at over 2,000 jobs" {
+  with_shop(staff => {
+    _ = gang(staff.planner, 2, [(staff.job(100, 0), 1)])
+
+    // Job 2001 is the last that the first page can reach.
+    choices: List<List<Int>> = [[], [2001], [2002], [2000, 2001, 2002], [2, 4001]]
+    (fitting, last, limit) = (each(choices), each(4001, 4002), each(1, 100))
+    with db.Pool = db.new_pool(), Db = test_db.of_scene() {
+      db.transaction(tx => tx.execute("""
+        insert into job (customer_id, title, quantity, paper_id, ink_ids)
+        select 1, 'Tags', case when n = any({fitting}) then 100 else 7 end, 1, array[1, 2]
+        from generate_series(2, {last}) n
+        """))
+    }
+
+    var found = List<Int>(), after = 1
+    loop {
+      page = staff.planner.get("/sheets/1/candidates?limit={limit}&after={after}")
+      expect page.int_at("items.size") <= limit
+      found += job_ids(page, "items")
+      if not page.body.contains("next") { break }
+
+      next = page.text_at("next").to_int() else panic("it's a job's id")
+      expect after < next <= after + 2000
+      expect page.int_at("items.size") == limit or next == after + 2000
+      after = next
+    }
+
+    expect found == fitting and after < last <= after + 2000
+  })
+}
