@@ -64,7 +64,10 @@ Each takes `Authorization: Bearer TOKEN`, apart from `GET /healthz`.
 | `GET /customers/:id`, `/jobs/:id`, `/sheets/:id` | anyone | |
 
 Saving a plan commits its jobs. A list has up to 100 `items`, oldest first. Pass `?limit=` for fewer,
-and its `next` as `?after=` for more. A write can be retried safely under an `Idempotency-Key` header.
+and its `next` as `?after=` for more. A page of candidates looks at up to 2,000 waiting jobs with the
+sheet's paper and inks, so it may be short or even empty. The list only ends when there's no `next`.
+
+A write can be retried safely under an `Idempotency-Key` header.
 
 A refusal has an `error` to read. These also have a `code`, and some list the `jobs` at fault:
 
@@ -113,6 +116,9 @@ and jobs that they're given:
   unprinted, and has checked its version. Today's routes are proved to check it against the
   request's.
 
+**Proved,** of a request for candidates: it asks for waiting jobs at most once, and tries at most
+2,000.
+
 Those proofs see which functions are called, and not what their SQL does. So they don't show that a
 statement reads or writes the right rows.
 
@@ -134,4 +140,5 @@ and paging the waiting jobs, refusing a job that's listed twice, and the replies
   also run in other orders, under simulated faults and on two real servers.
 - Call every route as every role, also while the token is revoked or replaced, and race admins who
   end each other's tokens.
-- Send the largest requests.
+- Send the largest requests, and have 16 planners search 100,000 waiting jobs at once. That script
+  needs psql.

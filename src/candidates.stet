@@ -18,8 +18,8 @@ data Wanted is http.Query { after: Int = 0, limit: PageSize = 100 }
 
 data Candidate is Json { job_id: Int, quantity: Int, options: List<Fit> }
 
-// Whether a job fits is decided here and not in SQL, so a page may take several batches to fill.
-const batch_size = 500
+// Whether a job fits is decided here and not in SQL, so a page stops after this many, full or not.
+const max_tried = 2000
 
 fn list_candidates(_: Planner, edit tx: Tx, id: Int, wanted: Wanted) -> Page<Candidate> {
   // However many jobs are waiting, a request only does so much work.
@@ -30,28 +30,28 @@ fn list_candidates(_: Planner, edit tx: Tx, id: Int, wanted: Wanted) -> Page<Can
   var page = Page<Candidate> { items: [], next: none }
   if room.is_full() { return page }
 
+  waiting = waiting_jobs(edit tx, sheet, wanted.after)
   var after = wanted.after
-  loop {
-    batch = waiting_jobs(edit tx, sheet, after)
-    for job in batch {
-      options = room.fits(job)
-      if not options.is_empty() {
-        if page.items.size == wanted.limit { return Page { ..page, next: "{after}" } }
-        page.items.push(Candidate { job_id: job.id, quantity: job.quantity, options })
-      }
-
-      after = job.id
+  for job in waiting.first_items(max_tried) {
+    options = room.fits(job)
+    if not options.is_empty() {
+      if page.items.size == wanted.limit { return Page { ..page, next: "{after}" } }
+      page.items.push(Candidate { job_id: job.id, quantity: job.quantity, options })
     }
 
-    if batch.size < batch_size { return page }
+    after = job.id
   }
+
+  if waiting.size > max_tried { page.next = "{after}" }
+  page
 }
 
+// The next that match the sheet. It reads one more than a page tries, to tell whether any are left.
 fn waiting_jobs(edit tx: Tx, sheet: plans.Sheet, after: Int) -> List<Job> {
   tx.all<Job>("""
     select * from {sheet_rows.jobs()}
     where sheet_id is null and paper_id = {sheet.setup.paper_id}
       and ink_ids = {sheet.setup.ink_ids}::int8[] and id > {after}
-    order by id limit {batch_size}
+    order by id limit {max_tried + 1}
     """)
 }

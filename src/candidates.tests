@@ -38,7 +38,7 @@ test "a full sheet has no candidates, and a printed one can't be asked" {
   })
 }
 
-test "pages of candidates are full, however many jobs between them don't fit" {
+test "pages of candidates are full, though hundreds of jobs between them don't fit" {
   with_shop(staff => {
     _ = gang(staff.planner, 2, [(staff.job(100, 0), 1)])
     with db.Pool = db.new_pool(), Db = test_db.of_scene() {
