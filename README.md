@@ -115,6 +115,8 @@ and jobs that they're given:
 - Unless it has just added a sheet, it changes no sheet and places no job until it has found a sheet
   unprinted, and has checked its version. Today's routes are proved to check it against the
   request's.
+- Unless it has just added a sheet, it only saves a plan for a sheet that it has found unprinted, and
+  whose next version it has started.
 
 **Proved,** of a request for candidates: it asks for waiting jobs at most once, and tries at most
 2,000.

@@ -44,6 +44,13 @@ claim before access.jobs_to_place(_) inside db.change {
     or any sheets.check_version(sheet, _) returned _ { sheet_rows.find_unprinted returned sheet }
 }
 
+// A new plan makes a new version, so nobody can print or replace a plan that they haven't seen.
+claim before sheets.save_plan(_, _, sheet, _, _) inside db.change {
+  access.sheets_to_add called or any sheets.start_next_version(_, _, current, _) returned _ {
+    current.id == sheet.id and sheet_rows.find_unprinted returned current
+  }
+}
+
 fn add_routes(edit router: http.Router<access.Token>) {
   // Nobody gets in without a token.
   claim before http.Router.adds(_, route, _) {
