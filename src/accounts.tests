@@ -124,3 +124,14 @@ test "a retry under an account's new token isn't done twice" {
     expect renewed.get("/customers").int_at("items.size") == 1
   })
 }
+
+test "while the database is down, a good token gets 503 and not 401, and it works again afterward" {
+  with_server(() => {
+    ann = hire("ann", "sales")
+    scenarios.set_peer("sql", :down)
+    expect call_each_route(ann).filter(((_, status)) => status != 503) == []
+
+    scenarios.set_peer("sql", :ok)
+    expect scenarios.becomes_true(1m, () => ann.get("/jobs").status() == 200)
+  })
+}
