@@ -109,8 +109,9 @@ and jobs that they're given:
 **Proved,** of every route, including any that's added later (src/main.stet and src/access.stet):
 - It asks for a token, unless it's `GET /healthz`. If it's for sales staff or for planners, no other
   role is let in. Finding a token's owner, and which role each route is for, are only tested.
-- Its caller is only let in after a second check of their token. That this comes after the whole
-  request has arrived, and refuses a token that has ended, is only tested.
+- It isn't given the accounts, papers, inks, customers, jobs or sheets until its token has passed a
+  second check. That this comes after the whole request has arrived, and refuses a token that has
+  ended, is only tested.
 - It only saves a plan that was accepted in the same transaction, with the run that was worked out.
 - Unless it has just added a sheet, it changes no sheet and places no job until it has found a sheet
   unprinted, and has checked its version. Today's routes are proved to check it against the

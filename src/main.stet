@@ -9,6 +9,7 @@ import system
 import server/config
 import server/db { Db }
 import server/http
+import server/tables
 import ./access { Role }
 import ./accounts
 import ./candidates
@@ -22,6 +23,10 @@ import ./sheet_rows
 import ./sheets
 
 // These hold for every route, including any that's added later.
+
+// Whichever caller it takes, a handler gets no table until the token has passed its second check.
+claim before tables.Shared.rows() inside http.run_route { access.check_token returned _ }
+claim before access.accounts(_) inside http.run_route { access.check_token returned _ }
 
 // Jobs are only put on a sheet by a plan that was accepted in the same transaction, with its run.
 claim never uses access.jobs_to_place except [sheets.save_plan, sheets.release_jobs]
