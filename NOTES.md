@@ -9,6 +9,14 @@
 - **What if a customer lowers their limit after their job is on a sheet?** The change is refused
   while an unprinted sheet would pass the new limit, and the jobs are named, so that a planner can
   replan them first.
+- **Should the tokens that an admin issued end with that admin's own?** They don't, and an admin can
+  issue one for any account. So a dismissed admin who kept one still gets in, until every account's
+  token is replaced or revoked. Ending them together would also sign out everyone that admin set up.
+- **Should account 1's token be revocable?** Revoking it gets 204 and ends any token that was issued
+  for it, but ADMIN_TOKEN still works. Changing that setting doesn't end an issued one. The
+  alternative is to refuse both token routes for that account.
+- **Are "Silk", "silk" and "Silk " one paper?** They're three, and likewise for inks, so their jobs
+  can't share a sheet. The alternative is to refuse a name that differs only in case or spacing.
 
 ## Rules that must always hold
 1. Every order on a sheet is covered in full, after the expected spoilage.
@@ -39,6 +47,8 @@
   length.
 - Each candidate is judged by itself, and may lengthen the run. Two candidates may not suit each
   other, and being offered doesn't reserve a job.
+- A retry under an `Idempotency-Key` gets the first reply for a day, even if its sheet has since been
+  changed or discarded. A retry of an order that has been canceled gets 409 `already_done`.
 - Customers, papers, inks and accounts are never deleted. Two customers may have the same name.
 - A quantity is 1 to 1,000,000,000, and an overrun limit 0 to 1,000,000,000. A sheet has 1 to 1,000
   slots, a job or a sheet 1 to 32 inks, and a name or a title 1 to 200 characters. Spoilage is 0 to

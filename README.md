@@ -50,7 +50,7 @@ Each takes `Authorization: Bearer TOKEN`, apart from `GET /healthz`.
 | Route | Who | Takes |
 |-|-|-|
 | `GET /accounts`, `POST /accounts` | admin | `name`, and `role`: `sales`, `planner` or `admin` |
-| `POST /accounts/:id/token`, `DELETE /accounts/:id/token` | admin | Nothing. Either ends the account's last token |
+| `POST /accounts/:id/token`, `DELETE /accounts/:id/token` | admin | Nothing. Either ends the account's last token, but not ADMIN_TOKEN |
 | `POST /papers`, `POST /inks` | admin | `name` |
 | `POST /customers`, `PATCH /customers/:id` | sales | `name`, `overrun_limit` |
 | `POST /jobs` | sales | `customer_id`, `title`, `quantity`, `paper_id`, `ink_ids` |
@@ -67,7 +67,8 @@ Saving a plan commits its jobs. A list has up to 100 `items`, oldest first. Pass
 and its `next` as `?after=` for more. A page of candidates looks at up to 2,000 waiting jobs with the
 sheet's paper and inks, so it may be short or even empty. The list only ends when there's no `next`.
 
-A write can be retried safely under an `Idempotency-Key` header.
+A write can be retried safely under an `Idempotency-Key` header, apart from issuing a token. Each try
+at that issues another, and ends the last.
 
 A refusal has an `error` to read. These also have a `code`, and some list the `jobs` at fault:
 
@@ -142,6 +143,6 @@ and paging the waiting jobs, refusing a job that's listed twice, and the replies
   (src/races.tests). The races for one job, between two sheets or between a plan and a cancellation,
   also run in other orders, under simulated faults and on two real servers.
 - Call every route as every role, also while the token is revoked or replaced, and race admins who
-  end each other's tokens.
+  end each other's tokens. Each route is also called while the database is down.
 - Send the largest requests, and have 16 planners search 100,000 waiting jobs at once. That script
   needs psql.
