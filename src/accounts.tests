@@ -2,7 +2,7 @@ import keys
 import tasks
 import server/scenarios { TestClient, anonymous, fill_in_path, served_routes, wait }
 import server/test_db
-import ./shop { admin, hire, with_server, with_token }
+import ./shop { admin, hire, with_server, with_token, works }
 
 with scenarios
 with Keys, keys.KeyChecks = shop.secrets()
@@ -133,5 +133,97 @@ test "while the database is down, a good token gets 503 and not 401, and it work
 
     scenarios.set_peer("sql", :ok)
     expect scenarios.becomes_true(1m, () => ann.get("/jobs").status() == 200)
+  })
+}
+
+// ## Chains of tokens
+
+// ADMIN_TOKEN issued the tokens of admin A and planner Q. A issued those of admin B and of S in
+// sales, and B issued planner P's. Their accounts are 2 to 6, in that order.
+data Chain { a: TestClient, q: TestClient, b: TestClient, s: TestClient, p: TestClient }
+
+fn with_chain(scene: fn(Chain)) {
+  with_server(() => {
+    (a, q) = (hire("a", "admin"), hire("q", "planner"))
+    (b, s) = (shop.hire_under(a, "b", "admin"), shop.hire_under(a, "s", "sales"))
+    p = shop.hire_under(b, "p", "planner")
+    scene(Chain { a, q, b, s, p })
+  })
+}
+
+// The letters of those whose first tokens still work.
+fn Chain.working(self) -> Text {
+  [("A", @a), ("Q", @q), ("B", @b), ("S", @s), ("P", @p)]
+    .filter(((_, client)) => works(client))
+    .map(((letter, _)) => "{letter}")
+    .join("")
+}
+
+fn issue(issuer: TestClient, account_id: Int) -> TestClient {
+  reply = issuer.post("/accounts/{account_id}/token", "")
+  expect reply.status() == 201
+  with_token("account {account_id}", reply.text_at("token"))
+}
+
+test "revoking a token ends its chain for good, and leaves the accounts and their work" {
+  with_chain(chain => {
+    shop.stock_catalog()
+    sheet = shop.gang(chain.p, 2, [])
+    expect admin().delete("/accounts/2/token").status() == 204
+    expect chain.working() == "Q"
+    expect chain.b.post("/accounts/2/token", "").status() == 401
+    expect chain.q.get("/sheets/1").body == sheet.body
+    expect shop.regang(chain.q, 1, 1, [], spoilage: 5).status() == 200
+
+    expect works(issue(admin(), 2)) and works(issue(admin(), 6))
+    expect chain.working() == "Q"
+  })
+}
+
+test "a chain goes by who issued each account's present token" {
+  with_chain(chain => {
+    (s, q, a) = (issue(admin(), 5), issue(chain.a, 3), issue(admin(), 2))
+    expect works(s) and works(a) and not works(q)
+    expect chain.working() == ""
+  })
+}
+
+test "an admin's own new token takes the old one's place in the chain" {
+  with_chain(chain => {
+    b = issue(chain.b, 4)
+    expect works(b)
+    expect chain.working() == "AQS"
+
+    expect admin().delete("/accounts/2/token").status() == 204
+    expect not works(b)
+  })
+}
+
+test "an admin can revoke a token further up their chain, but can't replace it" {
+  with_chain(chain => {
+    refusal = chain.b.post("/accounts/2/token", "")
+    expect refusal.status() == 409 and refusal.text_at("code") == "own_issuer"
+    expect chain.working() == "AQBSP"
+
+    expect chain.b.delete("/accounts/2/token").status() == 204
+    expect chain.working() == "Q"
+  })
+}
+
+test "a token that's issued just as its chain is revoked ends with it" {
+  set_time_limit(5m)
+  with_chain(chain => {
+    // The revoking has no reason to write to a new account's row, as it has to P's.
+    account_id = each(6, shop.add_account("n", "admin"))
+    (issued, revoked) = simulate(only: [], () => {
+      tasks.all(
+        () => chain.b.post("/accounts/{account_id}/token", ""),
+        () => admin().delete("/accounts/2/token"),
+      )
+    })
+
+    expect revoked.status() == 204 and issued.status() is 201 | 401
+    if issued.status() == 201 { expect not works(with_token("new", issued.text_at("token"))) }
+    expect chain.working() == "Q"
   })
 }

@@ -23,11 +23,23 @@ pub fn with_token(name: Str, token: Str) -> TestClient {
 
 pub fn admin() -> TestClient { with_token("admin", admin_token) }
 
-pub fn hire(name: Str, role: Str) -> TestClient {
-  id = admin()
-    .post("/accounts", json.object().put("name", name).put("role", role).finish())
-    .int_at("id")
-  with_token(name, admin().post("/accounts/{id}/token", "").text_at("token"))
+pub fn add_account(name: Str, role: Str) -> Int {
+  admin().post("/accounts", json.object().put("name", name).put("role", role).finish()).int_at("id")
+}
+
+pub fn hire(name: Str, role: Str) -> TestClient { hire_under(admin(), name, role) }
+
+// ADMIN_TOKEN adds the account, and `issuer` asks for its token.
+pub fn hire_under(issuer: TestClient, name: Str, role: Str) -> TestClient {
+  id = add_account(name, role)
+  with_token(name, issuer.post("/accounts/{id}/token", "").text_at("token"))
+}
+
+// Whether the client's token works. If it doesn't, it has to have ended.
+pub fn works(client: TestClient) -> Bool {
+  status = client.get("/papers").status()
+  expect status is 200 | 401
+  status == 200
 }
 
 pub fn add_customer(sales: TestClient, overrun_limit: Int) -> Int {
