@@ -1,0 +1,136 @@
+// Issues and revokes tokens on the server and in a plain model, and compares which still work.
+import keys
+import tasks
+import server/scenarios { Reply, TestClient }
+import ./shop
+
+with scenarios
+with Keys, keys.KeyChecks = shop.secrets()
+
+// ## The model
+
+// `under` is a position in the ledger. A token `is_withdrawn` if it was itself revoked or replaced.
+data Entry { client: TestClient, account_id: Int, under: Int?, is_withdrawn: Bool = false }
+
+// Every token that there has ever been, starting with ADMIN_TOKEN.
+data Ledger { tokens: List<Entry> }
+
+type Verb = issue | revoke
+
+// `by` is a position in the ledger.
+data Request { by: Int, verb: Verb, account_id: Int }
+
+// The tokens further up this one's chain.
+fn Ledger.above(self, at: Int) -> List<Entry> {
+  under = @tokens[at].under else return []
+  var entries = @above(under)
+  entries.push(@tokens[under])
+  entries
+}
+
+fn Ledger.works(self, at: Int) -> Bool {
+  not @tokens[at].is_withdrawn and not @above(at).any(entry => entry.is_withdrawn)
+}
+
+fn Ledger.positions(self) -> List<Int> { List.filled_by(@tokens.size, at => Int(at)) }
+fn Ledger.working(self) -> List<Int> { @positions().filter(at => @works(at)) }
+
+// Returns what the server should have answered. `reply` only supplies a new token's text.
+fn Ledger.answer(edit self, request: Request, reply: Reply) -> Text {
+  Request { by, verb, account_id } = request
+  if not @works(by) { return "401" }
+  if verb is :issue and @above(by).any(entry => entry.account_id == account_id) {
+    return "409 own_issuer"
+  }
+
+  for edit entry in @tokens {
+    if entry.account_id == account_id { entry.is_withdrawn = true }
+  }
+
+  if verb is :revoke { return "204" }
+
+  text: Text = if reply.status() == 201 { reply.text_at("token") } else { "not issued" }
+  under = if @tokens[by].account_id == account_id { @tokens[by].under } else { some(by) }
+  @tokens.push(Entry { client: shop.with_token("account {account_id}", text), account_id, under })
+  "201"
+}
+
+// ## The server
+
+fn Ledger.send(self, request: Request) -> Reply {
+  method = if request.verb is :issue { "POST" } else { "DELETE" }
+  @tokens[request.by].client.call(method, "/accounts/{request.account_id}/token", "")
+}
+
+fn answer_in(reply: Reply) -> Text {
+  if reply.status() == 409 { "409 {reply.text_at("code")}" } else { "{reply.status()}" }
+}
+
+fn Ledger.let_in(self) -> List<Int> { @positions().filter(at => shop.works(@tokens[at].client)) }
+
+fn Ledger.follow(edit self, request: Request) {
+  reply = @send(request)
+  expect answer_in(reply) == @answer(request, reply)
+}
+
+// Adds admins 2 to 7. Tokens 1 to 4, of accounts 2 to 5, are each issued under the one before.
+// Token 5, of account 6, is under ADMIN_TOKEN, and account 7 has none.
+fn set_up() -> Ledger {
+  var ledger = Ledger { tokens: [Entry { client: shop.admin(), account_id: 1, under: none }] }
+  for _ in 2..=7 { _ = shop.add_account("boss", "admin") }
+  for at, by in [0, 1, 2, 3, 0] {
+    ledger.follow(Request { by, verb: :issue, account_id: at + 2 })
+  }
+
+  ledger
+}
+
+// ## The tests
+
+type Pick = Int where 0 <= it <= 7
+type AccountId = Int where 2 <= it <= 7
+type Steps = List<(Pick, Verb, AccountId)> where it.size <= 10
+
+test "a token works until it or one up its chain is withdrawn, whoever asks for what" (
+  steps: Steps,
+) {
+  set_time_limit(120s)
+  shop.with_server(() => {
+    var ledger = set_up()
+    for (pick, verb, account_id) in steps {
+      newest_first = ledger.working().reversed()
+      ledger.follow(Request { by: newest_first[pick % newest_first.size], verb, account_id })
+      expect ledger.let_in() == ledger.working()
+    }
+  })
+}
+
+fn any_request() -> Request {
+  each(
+    Request { by: 0, verb: :revoke, account_id: 2 },
+    Request { by: 0, verb: :issue, account_id: 4 },  // This moves it out of the chain.
+    Request { by: 2, verb: :issue, account_id: 3 },  // This is the caller's own.
+    Request { by: 4, verb: :issue, account_id: 7 },
+    Request { by: 4, verb: :revoke, account_id: 3 },
+    // Together, these two would make a ring.
+    Request { by: 3, verb: :issue, account_id: 6 },
+    Request { by: 5, verb: :issue, account_id: 2 },
+  )
+}
+
+test "any two changes to a chain at once end as they would one at a time" {
+  set_time_limit(5m)
+  requests = [any_request(), any_request()]
+  shop.with_server(() => {
+    before = set_up()
+    replies = tasks.map_index(2, i => before.send(requests[i]))
+    expect [0, 1].any(first => {
+      var ledger = copy before
+      for i in [first, 1 - first] {
+        if ledger.answer(requests[i], replies[i]) != answer_in(replies[i]) { return false }
+      }
+
+      ledger.let_in() == ledger.working()
+    })
+  })
+}
