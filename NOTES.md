@@ -9,9 +9,6 @@
 - **What if a customer lowers their limit after their job is on a sheet?** The change is refused
   while an unprinted sheet would pass the new limit, and the jobs are named, so that a planner can
   replan them first.
-- **Should the tokens that an admin issued end with that admin's own?** They don't, and an admin can
-  issue one for any account. So a dismissed admin who kept one still gets in, until every account's
-  token is replaced or revoked. Ending them together would also sign out everyone that admin set up.
 - **Should account 1's token be revocable?** Revoking it gets 204 and ends any token that was issued
   for it, but ADMIN_TOKEN still works. Changing that setting doesn't end an issued one. The
   alternative is to refuse both token routes for that account.
@@ -27,10 +24,12 @@
 5. A job is never committed to two sheets, however many planners try at once, and a job that has
    been printed is never planned again.
 6. A waiting job is offered for a sheet's empty slots exactly when adding it would be accepted.
-7. Nobody gets in without a token, and once one is revoked or replaced, no work starts under it, even
-   for a request that was already arriving. Only sales staff change customers and orders, and only
-   planners change sheets.
+7. Nobody gets in without a token. Only sales staff change customers and orders, and only planners
+   change sheets.
 8. A printed sheet never changes, and nor do its jobs.
+9. Once a token is revoked or replaced, no work starts under it or under any token down its chain,
+   even for a request that was already arriving, or a token that was being issued at that moment. No
+   other token ends with it.
 
 ## Other rules
 - Inks match only if they're the same set, in any order. A job with fewer inks than the sheet

@@ -81,7 +81,21 @@ A refusal has an `error` to read. These also have a `code`, and some list the `j
 | 422 | `no_run_length` | No run suits every job. Each has the `shortest_run` and `longest_run` that would suit it, unless none would | yes |
 | 409 | `over_limit` | A customer's new limit is below what an unprinted sheet will overrun | yes |
 | 409 | `stale_version` | The sheet has changed since that `version` | |
+| 409 | `own_issuer` | The token to be replaced is further up the caller's own chain | |
 | 409 | `sheet_printed`, `sheet_empty`, `name_taken` | | |
+
+## Tokens
+
+A token is issued *under* the token that asked for it. When a token is revoked or replaced, every
+token issued under it ends too, and so on down the chain. Those accounts and their work stay, and
+they can be given new tokens. Only how an account's present token was issued counts.
+
+- An admin may replace their own token. The new one counts as issued under whatever the old one was,
+  and any others issued under the old one end.
+- An admin can't replace a token further up their own chain. They may revoke it, which ends their own.
+- Tokens issued under ADMIN_TOKEN outlast a change of that setting.
+- Tokens from before the service recorded chains keep working, and count as issued under ADMIN_TOKEN.
+  So they don't end with the token of the admin who really issued them.
 
 ## What's proved, and what isn't
 

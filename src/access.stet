@@ -20,7 +20,7 @@ pub Role is Json
 pub Role is Row
 
 // The token that a request came with. `hash` is none for ADMIN_TOKEN, which isn't stored.
-pub type Token { account_id: Int, hash: [u8; 32]? }
+pub type Token { pub readonly account_id: Int, pub readonly hash: [u8; 32]? }
 
 // The first migration adds this account.
 const admin_id = 1
@@ -85,6 +85,8 @@ pub Admin is verbs.Caller<Token> {
     Admin { staff: by }
   }
 }
+
+pub fn Admin.token(self) -> Token { @staff.id }
 
 pub check Sales {}
 

@@ -1,4 +1,5 @@
 // Admins add accounts, and hand out their tokens.
+import error
 import json { Json }
 import sql { Row }
 import server/auth
@@ -32,13 +33,49 @@ fn list_accounts(admin: Admin, paging: Paging) -> Page<Account> {
   db.page<Account>(access.accounts(admin), "id", paging.page())
 }
 
-// The account's last token stops working.
+// The account's last token stops working, and so does every token down its chain.
 fn replace_token(admin: Admin, edit tx: Tx, id: Int) -> http.Response {
+  caller = admin.token()
+  below = accounts_below(admin, edit tx, id)
+  if below.has(caller.account_id) {
+    fail error.conflict(
+      "That token is further up your own chain, so a new one from you would end at once.",
+      code: "own_issuer",
+    )
+  }
+
+  end_tokens(admin, edit tx, below)
+
+  // An admin's own new token takes the old one's place in the chain.
   token = auth.new_token()
-  tx.must_change("update {access.accounts(admin)} set token_hash = {token.hash} where id = {id}")
+  var changes: sql.Assign<Accounts, sql.Everyone> = "token_hash = {token.hash}"
+  if id != caller.account_id { changes.add("issued_under = {caller.hash}") }
+  tx.must_change("update {access.accounts(admin)} set {changes} where id = {id}")
   http.json_with_token(201, "token", token)
 }
 
 fn revoke_token(admin: Admin, edit tx: Tx, id: Int) {
-  tx.must_change("update {access.accounts(admin)} set token_hash = null where id = {id}")
+  end_tokens(admin, edit tx, accounts_below(admin, edit tx, id))
+  tx.must_change("""
+    update {access.accounts(admin)} set token_hash = null, issued_under = null where id = {id}
+    """)
+}
+
+// The accounts whose tokens were issued under this account's, or under one of those, and so on.
+fn accounts_below(admin: Admin, edit tx: Tx, id: Int) -> List<Int> {
+  accounts = access.accounts(admin)
+  tx.all<Int>("""
+    with recursive chain as (
+      select id, token_hash from {accounts} where id = {id}
+      union
+      select issued.id, issued.token_hash
+      from chain join {accounts} issued on issued.issued_under = chain.token_hash)
+    select id from chain where id <> {id}
+    """)
+}
+
+fn end_tokens(admin: Admin, edit tx: Tx, ids: [Int]) {
+  tx.execute("""
+    update {access.accounts(admin)} set token_hash = null, issued_under = null where id = any({ids})
+    """)
 }

@@ -138,5 +138,17 @@ pub Migrations is db.Schema {
     // The rules above about what has been printed only see updates.
     db_rules.on_insert("new_job_is_waiting", "job", "new.sheet_id is null"),
     db_rules.on_delete("printed_sheet_is_kept", "sheet", "not old.is_printed"),
+    // `issued_under` is the hash of the token that this one was issued under, or null for
+    // ADMIN_TOKEN. Its foreign key keeps a token from outlasting that one. An older build wouldn't
+    // record it.
+    db.step(
+      "add_account_issued_under",
+      """
+        alter table account
+          add issued_under bytea constraint issuer_has_not_ended references account (token_hash),
+          add check (token_hash is not null or issued_under is null);
+        create index account_by_issuer on account (issued_under)
+        """,
+    ).block_rollback(),
   ]
 }

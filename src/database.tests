@@ -164,3 +164,13 @@ test "a short run that the first release let be printed doesn't stop an upgrade"
     expect refusal_of("update sheet set run_length = 100").contains("printed_sheet_is_final")
   })
 }
+
+test "the database refuses to end a token and leave one that was issued under it" {
+  shop.with_server(() => {
+    _ = shop.hire_under(shop.hire("ann", "admin"), "pat", "planner")
+    expect refusal_of("update account set token_hash = null where id = 2")
+      .contains("issuer_has_not_ended")
+    expect refusal_of("update account set token_hash = 'another' where id = 2")
+      .contains("issuer_has_not_ended")
+  })
+}
