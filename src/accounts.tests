@@ -1,7 +1,10 @@
 import keys
 import tasks
+import server/db { Schema }
 import server/scenarios { TestClient, anonymous, fill_in_path, served_routes, wait }
 import server/test_db
+import ./database
+import ./main
 import ./shop { admin, hire, with_server, with_token, works }
 
 with scenarios
@@ -227,3 +230,39 @@ test "a token that's issued just as its chain is revoked ends with it" {
     expect chain.working() == "Q"
   })
 }
+
+// ## Account 1
+
+test "account 1's token can't be replaced or revoked, and the refusal says what to do" {
+  with_server(() => {
+    (boss, pat) = (hire("boss", "admin"), hire("pat", "planner"))
+    method = each("DELETE", "POST")
+    for caller in [admin(), boss] {
+      refusal = caller.call(method, "/accounts/1/token", "")
+      expect refusal.status() == 409 and refusal.text_at("code") == "fixed_token"
+      expect refusal.text_at("error").contains("change the ADMIN_TOKEN setting")
+    }
+
+    expect pat.call(method, "/accounts/1/token", "").status() == 403
+    expect anonymous().call(method, "/accounts/1/token", "").status() == 401
+    expect works(admin()) and works(boss) and works(pat)
+  })
+}
+
+test "an upgrade ends a token that was issued for account 1, and puts the rest under ADMIN_TOKEN" {
+  // Each account's token is its id, 64 times.
+  rows: Sql = """
+    insert into account (name, role) values ('a', 'admin'), ('p', 'planner');
+    update account set token_hash = sha256(repeat(id::text, 64)::bytea)
+    """
+  test_db.run(main.main, database.Migrations.steps[..20], inserts: [rows], () => {
+    (spare, a, p) = (old_token(1), old_token(2), old_token(3))
+    expect works(admin()) and works(a) and works(p)
+    expect not works(spare)
+
+    expect admin().delete("/accounts/2/token").status() == 204
+    expect works(p) and not works(a)
+  })
+}
+
+fn old_token(id: Int) -> TestClient { with_token("account {id}", "{id}".repeat(64)) }
