@@ -39,6 +39,7 @@ fn Ledger.working(self) -> List<Int> { @positions().filter(at => @works(at)) }
 fn Ledger.answer(edit self, request: Request, reply: Reply) -> Text {
   Request { by, verb, account_id } = request
   if not @works(by) { return "401" }
+  if account_id == 1 { return "409 fixed_token" }
   if verb is :issue and @above(by).any(entry => entry.account_id == account_id) {
     return "409 own_issuer"
   }
@@ -88,7 +89,7 @@ fn set_up() -> Ledger {
 // ## The tests
 
 type Pick = Int where 0 <= it <= 7
-type AccountId = Int where 2 <= it <= 7
+type AccountId = Int where 1 <= it <= 7
 type Steps = List<(Pick, Verb, AccountId)> where it.size <= 10
 
 test "a token works until it or one up its chain is withdrawn, whoever asks for what" (
@@ -101,6 +102,20 @@ test "a token works until it or one up its chain is withdrawn, whoever asks for 
       newest_first = ledger.working().reversed()
       ledger.follow(Request { by: newest_first[pick % newest_first.size], verb, account_id })
       expect ledger.let_in() == ledger.working()
+    }
+  })
+}
+
+// This one doesn't ask the model what should happen.
+test "a token route that reports success has ended the account's token, and a refusal ends none" {
+  set_time_limit(120s)
+  request = Request { by: each(0, 2), verb: each(Verb.all), account_id: each(1..9) }
+  shop.with_server(() => {
+    ledger = set_up()
+    if ledger.send(request).status() < 300 {
+      expect ledger.let_in().all(at => ledger.tokens[at].account_id != request.account_id)
+    } else {
+      expect ledger.let_in() == ledger.positions()
     }
   })
 }
