@@ -9,9 +9,6 @@
 - **What if a customer lowers their limit after their job is on a sheet?** The change is refused
   while an unprinted sheet would pass the new limit, and the jobs are named, so that a planner can
   replan them first.
-- **Should account 1's token be revocable?** Revoking it gets 204 and ends any token that was issued
-  for it, but ADMIN_TOKEN still works. Changing that setting doesn't end an issued one. The
-  alternative is to refuse both token routes for that account.
 - **Are "Silk", "silk" and "Silk " one paper?** They're three, and likewise for inks, so their jobs
   can't share a sheet. The alternative is to refuse a name that differs only in case or spacing.
 

@@ -50,7 +50,7 @@ Each takes `Authorization: Bearer TOKEN`, apart from `GET /healthz`.
 | Route | Who | Takes |
 |-|-|-|
 | `GET /accounts`, `POST /accounts` | admin | `name`, and `role`: `sales`, `planner` or `admin` |
-| `POST /accounts/:id/token`, `DELETE /accounts/:id/token` | admin | Nothing. Either ends the account's last token, but not ADMIN_TOKEN |
+| `POST /accounts/:id/token`, `DELETE /accounts/:id/token` | admin | Nothing. Either ends the account's last token, and every token down its chain |
 | `POST /papers`, `POST /inks` | admin | `name` |
 | `POST /customers`, `PATCH /customers/:id` | sales | `name`, `overrun_limit` |
 | `POST /jobs` | sales | `customer_id`, `title`, `quantity`, `paper_id`, `ink_ids` |
@@ -81,6 +81,7 @@ A refusal has an `error` to read. These also have a `code`, and some list the `j
 | 422 | `no_run_length` | No run suits every job. Each has the `shortest_run` and `longest_run` that would suit it, unless none would | yes |
 | 409 | `over_limit` | A customer's new limit is below what an unprinted sheet will overrun | yes |
 | 409 | `stale_version` | The sheet has changed since that `version` | |
+| 409 | `fixed_token` | The token to be replaced or revoked is account 1's | |
 | 409 | `own_issuer` | The token to be replaced is further up the caller's own chain | |
 | 409 | `sheet_printed`, `sheet_empty`, `name_taken` | | |
 
@@ -93,6 +94,8 @@ they can be given new tokens. Only how an account's present token was issued cou
 - An admin may replace their own token. The new one counts as issued under whatever the old one was,
   and any others issued under the old one end.
 - An admin can't replace a token further up their own chain. They may revoke it, which ends their own.
+- Account 1 has ADMIN_TOKEN alone, which only ends when that setting is changed. Both token routes
+  refuse that account, and a token that an earlier version issued for it no longer works.
 - Tokens issued under ADMIN_TOKEN outlast a change of that setting.
 - Tokens from before the service recorded chains keep working, and count as issued under ADMIN_TOKEN.
   So they don't end with the token of the admin who really issued them.

@@ -23,7 +23,7 @@ pub Role is Row
 pub type Token { pub readonly account_id: Int, pub readonly hash: [u8; 32]? }
 
 // The first migration adds this account.
-const admin_id = 1
+pub const admin_id = 1
 
 data TokenOwner is Row { id: Int, role: Role }
 

@@ -35,6 +35,7 @@ fn list_accounts(admin: Admin, paging: Paging) -> Page<Account> {
 
 // The account's last token stops working, and so does every token down its chain.
 fn replace_token(admin: Admin, edit tx: Tx, id: Int) -> http.Response {
+  check_not_fixed(id)
   caller = admin.token()
   below = accounts_below(admin, edit tx, id)
   if below.has(caller.account_id) {
@@ -55,10 +56,20 @@ fn replace_token(admin: Admin, edit tx: Tx, id: Int) -> http.Response {
 }
 
 fn revoke_token(admin: Admin, edit tx: Tx, id: Int) {
+  check_not_fixed(id)
   end_tokens(admin, edit tx, accounts_below(admin, edit tx, id))
   tx.must_change("""
     update {access.accounts(admin)} set token_hash = null, issued_under = null where id = {id}
     """)
+}
+
+fn check_not_fixed(id: Int) {
+  if id == access.admin_id {
+    fail error.conflict(
+      "That account's token is fixed. To end it, change the ADMIN_TOKEN setting.",
+      code: "fixed_token",
+    )
+  }
 }
 
 // The accounts whose tokens were issued under this account's, or under one of those, and so on.

@@ -150,5 +150,14 @@ pub Migrations is db.Schema {
         create index account_by_issuer on account (issued_under)
         """,
     ).block_rollback(),
+    // Account 1 has ADMIN_TOKEN alone, which isn't stored.
+    db.step(
+      "end_token_of_first_admin",
+      """
+        update account set token_hash = null where id = 1;
+        alter table account add constraint first_admin_has_no_token
+          check (id <> 1 or token_hash is null)
+        """,
+    ),
   ]
 }

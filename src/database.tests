@@ -174,3 +174,10 @@ test "the database refuses to end a token and leave one that was issued under it
       .contains("issuer_has_not_ended")
   })
 }
+
+test "the database refuses a token for account 1" {
+  shop.with_server(() => {
+    expect refusal_of("update account set token_hash = 'spare' where id = 1")
+      .contains("first_admin_has_no_token")
+  })
+}
