@@ -90,3 +90,41 @@ test "look-alikes from before an upgrade stay separate and usable" {
     expect shop.regang(pat, 1, 1, [(2, 1), (3, 1)]).status() == 200
   })
 }
+
+// The ticket's rule, a character at a time.
+fn essence(name: Str) -> List<Char> {
+  name.char_list()
+    .filter(c => c is not ' ' | '\u{a0}' | '\t' | '\r' | '\n')
+    .map(c => c.lower_ascii())
+}
+
+// What the rule ignores, and what a looser one might: other letters' case, the Kelvin sign, other
+// spaces, SQL's wildcards, and a letter that shares a byte with the no-break space.
+const alphabet: Str = "kK \u{a0}\t\r\néÉ\u{212a}\u{c}\u{2003}\u{202f}-_%à"
+
+type Letter = Int where 0 <= it < 17
+type Affix = List<Letter> where it.size <= 2
+type Spellings = List<(Affix, Affix)> where it.size <= 20
+
+fn spell(affix: Affix) -> Text { affix.map(at => "{alphabet.char_list()[at]}").join("") }
+
+test "a name is taken exactly when one with the same essence is listed" (spellings: Spellings) {
+  set_time_limit(120s)
+  var names = spellings.map(((start, end)) => "{spell(start)}ab{spell(end)}")
+
+  // Drawn names seldom match each other, so every run goes on to each letter in each place.
+  for c in alphabet.chars { names.extend(["{c}ab", "a{c}b", "ab{c}"]) }
+
+  with_server(() => {
+    for path in ["/papers", "/inks"] {
+      var kept = List<Text>()
+      for name in names {
+        is_new = kept.all(other => essence(other) != essence(name))
+        expect adds(admin(), path, name) == is_new
+        if is_new { kept.push(name) }
+      }
+
+      expect listed(path) == kept
+    }
+  })
+}
