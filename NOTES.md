@@ -9,8 +9,8 @@
 - **What if a customer lowers their limit after their job is on a sheet?** The change is refused
   while an unprinted sheet would pass the new limit, and the jobs are named, so that a planner can
   replan them first.
-- **Are "Silk", "silk" and "Silk " one paper?** They're three, and likewise for inks, so their jobs
-  can't share a sheet. The alternative is to refuse a name that differs only in case or spacing.
+- **Which characters are "spaces" and "no-break spaces" in a name?** Just U+0020 and U+00A0, since any
+  other difference makes another name. So an em space or a narrow no-break space (U+202F) still does.
 
 ## Rules that must always hold
 1. Every order on a sheet is covered in full, after the expected spoilage.
@@ -27,6 +27,8 @@
 9. Once a token is revoked or replaced, no work starts under it or under any token down its chain,
    even for a request that was already arriving, or a token that was being issued at that moment. No
    other token ends with it.
+10. No paper is added whose name matches another paper's, nor an ink another ink's, however many
+    admins try at once. README.md says when names match.
 
 ## Other rules
 - Inks match only if they're the same set, in any order. A job with fewer inks than the sheet

@@ -100,6 +100,16 @@ they can be given new tokens. Only how an account's present token was issued cou
 - Tokens from before the service recorded chains keep working, and count as issued under ADMIN_TOKEN.
   So they don't end with the token of the admin who really issued them.
 
+## Names of papers and inks
+
+A new name gets 409 `name_taken` if it equals an existing one when the case of the letters A to Z is
+ignored, and all spaces (U+0020), no-break spaces (U+00A0), tabs, carriage returns and line feeds are
+left out. So "SILK350" matches "Silk 350". Any other difference makes another name, as in "Silk-350",
+or "Écru" and "écru". Papers are compared with papers, and inks with inks.
+
+A name is stored and shown as it was typed. Look-alikes that an earlier version let in stay separate
+and usable.
+
 ## What's proved, and what isn't
 
 **Proved,** of the functions that decide a plan (src/runs.stet and src/plans.stet), for any sheet

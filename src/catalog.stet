@@ -1,4 +1,5 @@
-// The shop's paper stocks and inks, which admins add. None is ever removed.
+// The shop's paper stocks and inks, which admins add. None is ever removed. A unique index in
+// database.stet decides whether a name is taken, ignoring its case and spacing.
 import error
 import json { Json }
 import sql { Row }
@@ -27,7 +28,7 @@ fn list_papers(_: Employee, paging: Paging) -> Page<Paper> {
 fn add_paper(admin: Admin, edit tx: Tx, new: NewEntry) -> Created<Paper> {
   added = tx.execute_one<Paper>("""
     insert into {access.papers_to_change(admin)} (name) values ({new.name})
-    on conflict (name) do nothing returning *
+    on conflict do nothing returning *
     """)
   Created(added else fail error.conflict("There's a paper of that name.", code: "name_taken"))
 }
@@ -39,7 +40,7 @@ fn list_inks(_: Employee, paging: Paging) -> Page<Ink> {
 fn add_ink(admin: Admin, edit tx: Tx, new: NewEntry) -> Created<Ink> {
   added = tx.execute_one<Ink>("""
     insert into {access.inks_to_change(admin)} (name) values ({new.name})
-    on conflict (name) do nothing returning *
+    on conflict do nothing returning *
     """)
   Created(added else fail error.conflict("There's an ink of that name.", code: "name_taken"))
 }

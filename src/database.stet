@@ -1,9 +1,18 @@
 // The tables, and the rules that the database keeps whichever route or program writes to it.
+import sql
 import server/db
 import server/db_rules
 import server/idempotency_sql
 
 pub type Migrations {}
+
+// What two names of papers or inks are compared by: A to Z are in lower case, and spaces, tabs,
+// line breaks and no-break spaces are left out. Postgres's `lower` would change other letters too.
+// This is part of the steps that use it, so it can't be edited either.
+const name_key: Sql = """
+  translate(replace(name, U&'\\00A0', ''),
+    E'ABCDEFGHIJKLMNOPQRSTUVWXYZ \\t\\r\\n', 'abcdefghijklmnopqrstuvwxyz')
+  """
 
 // At startup the server runs any of these that it hasn't run before. To change a table, add a step
 // at the end, and never edit one that has run.
@@ -157,6 +166,25 @@ pub Migrations is db.Schema {
         update account set token_hash = null where id = 1;
         alter table account add constraint first_admin_has_no_token
           check (id <> 1 or token_hash is null)
+        """,
+    ),
+    // Where look-alikes are already stored, the first holds the name, and the index skips the rest.
+    db.step(
+      "refuse_look_alike_papers",
+      """
+        alter table paper add is_old_look_alike boolean not null default false;
+        update paper set is_old_look_alike = true where id in (
+          select id from paper except select min(id) from paper group by {name_key});
+        create unique index paper_by_name_key on paper ({name_key}) where not is_old_look_alike
+        """,
+    ),
+    db.step(
+      "refuse_look_alike_inks",
+      """
+        alter table ink add is_old_look_alike boolean not null default false;
+        update ink set is_old_look_alike = true where id in (
+          select id from ink except select min(id) from ink group by {name_key});
+        create unique index ink_by_name_key on ink ({name_key}) where not is_old_look_alike
         """,
     ),
   ]
