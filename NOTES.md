@@ -1,14 +1,6 @@
 # Notes
 
 ## Open questions about the spec
-- **Is an overrun limit for each order, or for all of a customer's orders together?** It's taken as
-  a number of copies for each order. A customer with a limit of 50 and two orders may get 50 extra
-  of each.
-- **Is overrun counted before or after spoilage?** After, as coverage is. If fewer sheets spoil than
-  the planner expected, the press makes more copies than the plan shows.
-- **What if a customer lowers their limit after their job is on a sheet?** The change is refused
-  while an unprinted sheet would pass the new limit, and the jobs are named, so that a planner can
-  replan them first.
 - **Which characters are "spaces" and "no-break spaces" in a name?** Just U+0020 and U+00A0, since any
   other difference makes another name. So an em space or a narrow no-break space (U+202F) still does.
 
@@ -31,6 +23,12 @@
     admins try at once. README.md says when names match.
 
 ## Other rules
+- An overrun limit is in copies, for each order. A customer with a limit of 50 and two orders may get
+  50 extra of each.
+- Overrun is counted after the expected spoilage. If fewer sheets spoil than the planner expected,
+  the press makes more copies than the plan shows.
+- A limit can't be lowered below what an unprinted sheet overruns. The refusal names the jobs, so
+  that a planner can replan them first.
 - Inks match only if they're the same set, in any order. A job with fewer inks than the sheet
   doesn't match.
 - An admin keeps the accounts, papers and inks, and can't act as sales staff or as a planner. The
