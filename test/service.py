@@ -41,8 +41,8 @@ def hire(role):
 
 
 @contextlib.contextmanager
-def server(port=PORT):
-    settings = {**os.environ, "PORT": str(port), "ADMIN_TOKEN": ADMIN}
+def server(port=PORT, admin_token=ADMIN):
+    settings = {**os.environ, "PORT": str(port), "ADMIN_TOKEN": admin_token}
     with open(f"server-{port}.log", "w") as log:
         process = subprocess.Popen([os.environ["PROGRAM"]], env=settings, stderr=log)
     try:
