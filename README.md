@@ -8,7 +8,8 @@ conflict.
 ## Running it
 
 `stet release` builds the server as out/main. It needs Postgres 14 or later, and makes its own
-tables. Any number of copies can share a database.
+tables. Any number of copies can share a database. Stop any copy from before the service recorded
+chains of tokens as you upgrade, since it wouldn't record them. It won't start again afterward.
 
     export DATABASE_URL=postgres://user:password@localhost/gang_run
     export ADMIN_TOKEN=$(openssl rand -hex 16)
@@ -160,9 +161,14 @@ statement reads or writes the right rows.
   sheet can't be printed.
 - A printed sheet is never changed or deleted, and its jobs never change, leave or are added to. A
   customer's limit may then be lowered below what was printed.
+- No token is kept once the one that it's recorded as issued under has ended. Account 1 has no stored
+  token.
+- No paper's name matches another paper's, nor an ink's another ink's, apart from rows that are marked
+  as old look-alikes. Only the upgrade marks any.
 
 **Only tested:** reading sheets and jobs from the database, the statements that save a plan, finding
-and paging the waiting jobs, refusing a job that's listed twice, and the replies. The tests:
+and paging the waiting jobs, refusing a job that's listed twice, recording a token's issuer, ending
+no token outside a chain, and the replies. The tests:
 - Compare the server with a plain model of the spec (src/model.tests), on generated orders of up to
   12 copies, sets of inks and hundredths of spoilage. After each plan, printing, discard,
   cancellation or new limit, they compare the reply, the jobs, every sheet and its candidates.
@@ -171,5 +177,9 @@ and paging the waiting jobs, refusing a job that's listed twice, and the replies
   also run in other orders, under simulated faults and on two real servers.
 - Call every route as every role, also while the token is revoked or replaced, and race admins who
   end each other's tokens. Each route is also called while the database is down.
-- Send the largest requests, and have 16 planners search 100,000 waiting jobs at once. That script
-  needs psql.
+- Compare which tokens work with a plain model of the chains (src/tokens.tests), after generated
+  requests and after two at once. Compare generated names with the rule above. On two real servers,
+  issue tokens while their chain is ended, and send eight look-alike names at once.
+- Upgrade a database that has look-alike names, old tokens and one for account 1.
+- Send the largest requests, have 16 planners search 100,000 waiting jobs at once, and end a chain of
+  100,000 tokens. The scripts for those last two need psql.
