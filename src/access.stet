@@ -123,6 +123,7 @@ pub type Accounts {}
 Accounts is tables.OfMember {
   name = "account"
   member_column = "id"
+  may_cross = ["issued_under"]
 }
 
 pub Accounts is row_ids.Table {
@@ -131,6 +132,8 @@ pub Accounts is row_ids.Table {
 }
 
 pub fn accounts(admin: Admin) -> sql.Writable<Accounts, sql.Everyone> {
+  // A token is issued under another account's. Only admins write that, and they see every account.
+  tables.any_owner_references<Accounts>()
   Accounts.whole().for_staff(admin.staff)
 }
 
