@@ -1,8 +1,7 @@
 # Notes
 
 ## Open questions about the spec
-- **Which characters are "spaces" and "no-break spaces" in a name?** Just U+0020 and U+00A0, since any
-  other difference makes another name. So an em space or a narrow no-break space (U+202F) still does.
+None.
 
 ## Rules that must always hold
 1. Every order on a sheet is covered in full, after the expected spoilage.
@@ -21,6 +20,13 @@
    other token ends with it.
 10. No paper is added whose name matches another paper's, nor an ink another ink's, however many
     admins try at once. README.md says when names match.
+11. The slots that the service chooses keep every rule that a planner's own must, and no other choice
+    for the open jobs gives a shorter run. A plan gets `no_slot_choice` only if no choice works.
+12. Filling never drops a listed job or changes slots that the planner gave. If it adds a job, the run
+    is at most `fill_to_run`.
+13. Planners who fill at once get what they would one after another, and never `job_committed` for a
+    job that they didn't list.
+14. A preview changes nothing, and shows exactly what saving at that moment would.
 
 ## Other rules
 - An overrun limit is in copies, for each order. A customer with a limit of 50 and two orders may get
@@ -39,12 +45,15 @@
 - A job is whole on one sheet. To move it, take it off the first. To change an order, cancel it and
   enter another.
 - A plan with several faults is refused for the first of these: a printed sheet, a stale version, a
-  job that's listed twice, an unknown job, a committed job, a mismatch, too many slots, no run
-  length.
+  job that's listed twice, an unknown job, a committed job, a mismatch, too many slots, and last no
+  run length or, if it lists an open job, no slot choice.
+- `no_slot_choice` may name only jobs whose slots were given, if those conflict by themselves.
+- A sheet's new plan has to have `jobs`, even with `fill_to_run`. An empty list takes every job off.
 - Each candidate is judged by itself, and may lengthen the run. Two candidates may not suit each
   other, and being offered doesn't reserve a job.
 - A retry under an `Idempotency-Key` gets the first reply for a day, even if its sheet has since been
   changed or discarded. A retry of an order that has been canceled gets 409 `already_done`.
+- A preview ignores an `Idempotency-Key`. It's worked out afresh each time, and doesn't use the key up.
 - Customers, papers, inks and accounts are never deleted. Two customers may have the same name.
 - A quantity is 1 to 1,000,000,000, and an overrun limit 0 to 1,000,000,000. A sheet has 1 to 1,000
   slots, a job or a sheet 1 to 32 inks, and a name or a title 1 to 200 characters. Spoilage is 0 to
