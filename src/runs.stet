@@ -43,6 +43,8 @@ pub fn copies(run: RunLength, spoilage: Spoilage, slots: Slots) -> Int {
 // The run lengths from `shortest` to `longest`. There are none if `longest` is the smaller.
 pub data Window { shortest: RunLength, longest: RunLength }
 
+pub const every_run = Window { shortest: 0, longest: max_run }
+
 pub fn Window.has(self, run: Int) -> Bool { @shortest <= run <= @longest }
 
 pub fn Window.is_empty(self) -> Bool { @longest < @shortest }
@@ -84,7 +86,7 @@ pub fn shared_window(demands: [Demand], spoilage: Spoilage) -> Window {
 
   claim is_tightest(result, demands, spoilage)
 
-  var shared = Window { shortest: 0, longest: max_run }
+  var shared = every_run
   for demand in demands { shared = shared.overlap(window(demand, spoilage)) }
 
   shared

@@ -1,0 +1,94 @@
+// Finds the runs that work for a set of jobs, when some of their slots are left to the service.
+//
+// At any one run, the best choice for an open job is the fewest slots that cover its order, since
+// more would only add to its overrun and take up room. So there's no need to search the choices.
+// The runs that work fall into stretches, over each of which those fewest slots stay the same.
+must not panic
+
+import ./plans { Job, Placement, Sheet }
+import ./runs { RunLength, Slots, Window }
+
+// A job in a plan. It's open if `slots` is none.
+pub data Entry { job: Job, slots: Slots? }
+
+// Runs that work for some jobs, and how many slots those jobs then take in all. A list of these has
+// the shortest runs first. Each takes fewer slots than the one before, so there are 1,000 at most.
+data Stretch { window: Window, slots: SlotCount }
+type SlotCount = Int where 0 <= it <= 1000
+
+fn window_on(slots: Slots, job: Job, sheet: Sheet) -> Window {
+  demand = runs.Demand { quantity: job.quantity, overrun_limit: job.overrun_limit, slots }
+  runs.window(demand, sheet.spoilage)
+}
+
+// The stretches for one job by itself.
+fn Entry.stretches(self, sheet: Sheet) -> List<Stretch> {
+  var stretches = List<Stretch>()
+  (fewest, most) = (@slots else 1, @slots else sheet.slots)
+  for slots in reverse fewest..most + 1 {
+    var window = window_on(slots, @job, sheet)
+    if slots > fewest {
+      // The stretch ends where one slot fewer would cover the order.
+      window.longest = min(window.longest, window_on(slots - 1, @job, sheet).shortest - 1)
+    }
+
+    if not window.is_empty() { stretches.push(Stretch { window, slots }) }
+  }
+
+  stretches
+}
+
+// The stretches for two sets of jobs together.
+fn combine(first: [Stretch], second: [Stretch], sheet: Sheet) -> List<Stretch> {
+  var both = List<Stretch>(), i = 0, j = 0
+  while i < first.size and j < second.size {
+    window = first[i].window.overlap(second[j].window)
+    slots = first[i].slots + second[j].slots
+    if not window.is_empty() and slots <= sheet.slots { both.push(Stretch { window, slots }) }
+    if first[i].window.longest < second[j].window.longest { i += 1 } else { j += 1 }
+  }
+
+  both
+}
+
+fn stretches_for(sheet: Sheet, entries: [Entry]) -> List<Stretch> {
+  var stretches: List<Stretch> = [Stretch { window: runs.every_run, slots: 0 }]
+  for entry in entries {
+    stretches = combine(stretches, entry.stretches(sheet), sheet)
+  }
+
+  stretches
+}
+
+// An open job gets the fewest slots that cover its order.
+fn Entry.placed_for(self, run: RunLength, sheet: Sheet) -> Placement {
+  slots = @slots else @job.quantity.ceil_div(runs.copies(run, sheet.spoilage, 1))
+  Placement { job: @job, slots }
+}
+
+// Gives the open jobs the slots that make the run shortest. Returns none if no choice works.
+pub fn best(sheet: Sheet, entries: [Entry]) -> List<Placement>? {
+  run = (try stretches_for(sheet, entries).first()).window.shortest
+  entries.map(entry => entry.placed_for(run, sheet))
+}
+
+// The jobs to name when no choice works. From last to first, each is dropped if no choice works for
+// those that would remain.
+pub fn in_conflict(sheet: Sheet, entries: [Entry]) -> List<Entry> {
+  // For each job, the stretches for all of those before it.
+  var earlier = List<List<Stretch>>(), so_far = stretches_for(sheet, [])
+  for entry in entries {
+    earlier.push(so_far)
+    so_far = combine(so_far, entry.stretches(sheet), sheet)
+  }
+
+  var kept = List<Entry>(), later = stretches_for(sheet, [])
+  for at, entry in reverse entries {
+    if not combine(earlier[at], later, sheet).is_empty() {
+      kept.insert(0, entry)
+      later = combine(entry.stretches(sheet), later, sheet)
+    }
+  }
+
+  kept
+}
