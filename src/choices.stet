@@ -5,7 +5,7 @@
 // The runs that work fall into stretches, over each of which those fewest slots stay the same.
 must not panic
 
-import ./plans { Job, Placement, Sheet }
+import ./plans { Job, Placement, Refusal, Sheet }
 import ./runs { RunLength, Slots, Window }
 
 // A job in a plan. It's open if `slots` is none.
@@ -67,14 +67,14 @@ fn Entry.placed_for(self, run: RunLength, sheet: Sheet) -> Placement {
 }
 
 // Gives the open jobs the slots that make the run shortest. Returns none if no choice works.
-pub fn best(sheet: Sheet, entries: [Entry]) -> List<Placement>? {
+fn best(sheet: Sheet, entries: [Entry]) -> List<Placement>? {
   run = (try stretches_for(sheet, entries).first()).window.shortest
   entries.map(entry => entry.placed_for(run, sheet))
 }
 
 // The jobs to name when no choice works. From last to first, each is dropped if no choice works for
 // those that would remain.
-pub fn in_conflict(sheet: Sheet, entries: [Entry]) -> List<Entry> {
+fn in_conflict(sheet: Sheet, entries: [Entry]) -> List<Entry> {
   // For each job, the stretches for all of those before it.
   var earlier = List<List<Stretch>>(), so_far = stretches_for(sheet, [])
   for entry in entries {
@@ -91,4 +91,23 @@ pub fn in_conflict(sheet: Sheet, entries: [Entry]) -> List<Entry> {
   }
 
   kept
+}
+
+// An accepted plan, in which every job has its slots.
+pub data Plan { placements: List<Placement>, run_length: RunLength }
+
+// Chooses slots for any open jobs, and judges them as a planner's own. Fails with a Refusal.
+pub fn decide(sheet: Sheet, entries: [Entry]) -> Plan {
+  require entries.size <= 1000
+
+  // Until its slots are chosen, an open job counts as one.
+  var placements = entries.map(entry => Placement { job: entry.job, slots: entry.slots else 1 })
+  if entries.any(entry => entry.slots is none) {
+    plans.check_sharing(sheet, placements)
+    placements = best(sheet, entries)
+      else fail Refusal.no_slot_choice(in_conflict(sheet, entries).map(entry => entry.job.id))
+  }
+
+  run_length = plans.run_length(sheet, placements)
+  Plan { placements, run_length }
 }

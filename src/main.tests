@@ -34,14 +34,18 @@ fn Orders.get(self, at: Int) -> Order {
 // ## The requests
 
 type Pick = Int where 0 <= it < job_count
+type Picks = List<Pick> where it.size <= 3
 type Width = Int where 1 <= it <= 3
 type Waste = Int where 0 <= it <= 80
 type Hundredths = Int where 0 <= it <= 99
 
+// `open` has more jobs, whose slots are left to the server. They come first or last in the plan.
 data Draft {
   first: (Pick, Width),
   second: (Pick, Width)?,
   third: (Pick, Width)?,
+  open: Picks?,
+  is_open_first: Bool,
   percent: (Waste, Hundredths),
 }
 
@@ -59,10 +63,16 @@ type Action =
 type Actions = List<Action> where it.size <= 16
 
 fn Draft.plan(self) -> Plan {
-  var jobs = List<(Int, Int)>()
+  var jobs = List<(Int, Int?)>()
+  var given = List<(Int, Int?)>()
   for share in [some(@first), @second, @third] {
     (pick, width) = share else continue
-    if not jobs.any(job => job.0 == pick + 1) { jobs.push((pick + 1, width)) }
+    given.push((pick + 1, width))
+  }
+
+  open = shop.all_open((@open else []).map(pick => pick + 1))
+  for share in if @is_open_first { open + given } else { given + open } {
+    if not jobs.any(job => job.0 == share.0) { jobs.push(share) }
   }
 
   Plan { jobs, percent: Percent.units(@percent.0 * 100 + @percent.1) }

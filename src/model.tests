@@ -1,5 +1,5 @@
-// A plain model of the spec, for tests to compare the server with. It tries each run length in
-// turn, and shares no code with the server.
+// A plain model of the spec, for tests to compare the server with. It tries each run length and
+// each choice of slots in turn, and shares no code with the server.
 import json { Json }
 import server/scenarios { Reply }
 import ./shop { Percent, Shop }
@@ -11,8 +11,8 @@ pub const sheet_slots = 5
 // The inks are as they're sent: in any order, and perhaps with repeats.
 pub data Setup { paper_id: Int = 1, ink_ids: List<Int> = [1, 2] }
 
-// `jobs` has each job's id and slots.
-pub data Plan { jobs: List<(Int, Int)>, percent: Percent = 0 }
+// `jobs` has each job's id, and its slots unless it's open.
+pub data Plan { jobs: List<(Int, Int?)>, percent: Percent = 0 }
 
 // A sheet, and the version of it that a planner saw.
 pub data Seen { id: Int, version: Int }
@@ -52,11 +52,14 @@ pub data View { limits: List<Int>, jobs: List<Job>, sheets: List<Sheet>, offers:
 
 pub data Order { customer: Int, quantity: Int, setup: Setup = Setup {} }
 
+// A plan in which every job has its slots.
+pub data Layout { jobs: List<(Int, Int)>, percent: Percent }
+
 pub data Gang {
   id: Int,
   version: Int,
   setup: Setup,
-  plan: Plan,
+  plan: Layout,
   run: Int,
   is_printed: Bool = false,
 }
@@ -96,7 +99,7 @@ fn Model.place_of(self, job_id: Int) -> (Int, Int)? {
 }
 
 // Returns the run length, or fails with the refusal.
-fn Model.judge(self, sheet_id: Int?, setup: Setup, plan: Plan) -> Int {
+fn Model.judge(self, sheet_id: Int?, setup: Setup, plan: Layout) -> Int {
   ids = plan.jobs.map(job => job.0)
   unknown = ids.filter(id => not @orders.has(id))
   if not unknown.is_empty() {
@@ -120,6 +123,46 @@ fn Model.judge(self, sheet_id: Int?, setup: Setup, plan: Plan) -> Int {
     job => not possible.has(job) or possible.any(other => @run([job, other], plan.percent) is none)
   )
   fail Answer { status: 422, code: "no_run_length", named: named.map(job => job.0) }
+}
+
+// Every way to give the open jobs slots, without overfilling the sheet.
+fn every_choice(jobs: [(Int, Int?)]) -> List<List<(Int, Int)>> {
+  (id, given) = jobs.last() else return [[]]
+  var found = List<List<(Int, Int)>>()
+  for start in every_choice(jobs[..jobs.size - 1]) {
+    for slots in 1..=sheet_slots - start.sum(job => job.1) {
+      if given is none or given == slots { found.push(start + [(id, slots)]) }
+    }
+  }
+
+  found
+}
+
+// The shortest run of any choice, and the choice with the fewest slots for that run.
+fn Model.best(self, jobs: [(Int, Int?)], percent: Percent) -> (Int, List<(Int, Int)>)? {
+  every_choice(jobs)
+    .filter_map(choice => @run(choice, percent).map(run => (run, copy choice)))
+    .sorted()
+    .first()
+}
+
+// Returns each job's slots and the run length, or fails with the refusal.
+fn Model.choose(self, sheet_id: Int?, setup: Setup, plan: Plan) -> (Layout, Int) {
+  least = Layout { jobs: plan.jobs.map(job => (job.0, job.1 else 1)), percent: plan.percent }
+  if plan.jobs.all(job => job.1 is not none) { return (least, @judge(sheet_id, setup, least)) }
+
+  _ = @judge(sheet_id, setup, least) catch refusal {
+    if refusal.code != "no_run_length" { fail refusal }
+  }
+
+  if @best(plan.jobs, plan.percent) is some((run, jobs)) { return (Layout { ..least, jobs }, run) }
+  var left = copy plan.jobs
+  for _, job in reverse plan.jobs {
+    others = left.filter(other => other != job)
+    if @best(others, plan.percent) is none { left = others }
+  }
+
+  fail Answer { status: 422, code: "no_slot_choice", named: left.map(job => job.0) }
 }
 
 // Returns the position of a sheet that can be changed, or fails with the refusal.
@@ -150,14 +193,15 @@ fn Model.set_limit(edit self, customer: Int, limit: Int) {
 fn Model.carry_out(edit self, request: Request, new_id: Int) -> Answer {
   match request {
     :plan(setup, plan) => {
-      gang = Gang { id: new_id, version: 1, setup, plan, run: @judge(none, setup, plan) }
+      (layout, run) = @choose(none, setup, plan)
+      gang = Gang { id: new_id, version: 1, setup, plan: layout, run }
       @gangs.push(gang)
       Answer { status: 201, sheet: @show(gang) }
     }
     :replan(seen, plan) => {
       at = @open(seen)
-      run = @judge(seen.id, @gangs[at].setup, plan)
-      @gangs[at] = Gang { ..@gangs[at], version: seen.version + 1, plan, run }
+      (layout, run) = @choose(seen.id, @gangs[at].setup, plan)
+      @gangs[at] = Gang { ..@gangs[at], version: seen.version + 1, plan: layout, run }
       Answer { status: 200, sheet: @show(@gangs[at]) }
     }
     :print(seen) => {
@@ -210,7 +254,7 @@ fn Model.offers(self, gang: Gang) -> List<Offer> {
   var offers = List<Offer>()
   for job_id in @orders.keys().filter(id => @place_of(id) is none) {
     for slots in 1..=sheet_slots {
-      added = Plan { ..gang.plan, jobs: gang.plan.jobs + [(job_id, slots)] }
+      added = Layout { ..gang.plan, jobs: gang.plan.jobs + [(job_id, slots)] }
       run_length = @judge(gang.id, gang.setup, added) catch _ { continue }
       offers.push(Offer { sheet_id: gang.id, job_id, slots, run_length })
     }

@@ -32,6 +32,7 @@ pub type Refusal =
   | mismatched(List<Placement>)
   | too_many_slots
   | no_run_length(List<Placement>)
+  | no_slot_choice(job_ids: List<Int>)
 
 // ## The rules, as the claims state them
 
@@ -108,6 +109,15 @@ pub fn run_length(sheet: Sheet, placements: [Placement]) -> RunLength {
   }
 
   proof runs.some_job_is_to_blame(placements.map(placed => placed.demand()), sheet.spoilage)
+  check_sharing(sheet, placements)
+  runs.run_length(placements.map(placed => placed.demand()), sheet.spoilage)
+    else fail Refusal.no_run_length(in_conflict(placements, sheet.spoilage))
+}
+
+// Fails with a Refusal if these jobs can't share this sheet, whatever the run.
+pub fn check_sharing(sheet: Sheet, placements: [Placement]) {
+  require placements.size <= 1000
+
   taken = placements.filter(placed => placed.job.sheet_id is some(id) and id != sheet.id)
   if not taken.is_empty() { fail Refusal.taken(taken) }
 
@@ -115,9 +125,6 @@ pub fn run_length(sheet: Sheet, placements: [Placement]) -> RunLength {
   if not mismatched.is_empty() { fail Refusal.mismatched(mismatched) }
 
   if placements.sum(placed => placed.slots) > sheet.slots { fail Refusal.too_many_slots }
-
-  runs.run_length(placements.map(placed => placed.demand()), sheet.spoilage)
-    else fail Refusal.no_run_length(in_conflict(placements, sheet.spoilage))
 }
 
 fn in_conflict(placements: [Placement], spoilage: Spoilage) -> List<Placement> {

@@ -20,6 +20,7 @@ fn verdict(on: Sheet, placements: [Placement]) -> Text {
       :mismatched(named) => "mismatched {named.map(placed => placed.job.id)}"
       :too_many_slots => "too many slots"
       :no_run_length(named) => "no run {named.map(placed => placed.job.id)}"
+      :no_slot_choice(job_ids) => "no choice {job_ids}"
     }
   }
 

@@ -47,6 +47,7 @@ pub fn of_plan(refusal: Refusal, sheet: Sheet) -> error.Error {
     :too_many_slots => is_refusal(result, 422, "too_many_slots")
     :no_run_length(named) =>
       is_refusal(result, 422, "no_run_length") and names(result, named.map(placed => placed.job.id))
+    :no_slot_choice(job_ids) => is_refusal(result, 422, "no_slot_choice") and names(result, job_ids)
   }
 
   claim if refusal is :no_run_length(named) {
@@ -71,6 +72,14 @@ pub fn of_plan(refusal: Refusal, sheet: Sheet) -> error.Error {
         code: "no_run_length",
       ),
       named.map(placed => with_range(placed, sheet)),
+    )
+    :no_slot_choice(job_ids) => naming(
+      error.new(
+        422,
+        "No choice of slots covers these jobs within their overrun limits.",
+        code: "no_slot_choice",
+      ),
+      job_ids,
     )
   }
 }

@@ -8,6 +8,7 @@ import server/row
 import server/verbs { Verbs }
 import ./access { Employee, Planner }
 import ./catalog { InkChoice }
+import ./choices { Entry }
 import ./fields { Paging }
 import ./plans { Job, Placement }
 import ./refusals { is_refusal }
@@ -51,7 +52,8 @@ fn show_sheet(_: Employee, edit tx: Tx, id: Int) -> SheetView { view(edit tx, id
 
 // ## Planning
 
-data Share is Json { job_id: Int, slots: Slots }
+// A job without `slots` is open, and the service chooses them.
+data Share is Json { job_id: Int, slots: Slots? }
 type Shares = List<Share> where it.size <= 1000
 
 data NewSheet is Json {
@@ -152,7 +154,7 @@ fn release_jobs(edit tx: Tx, planner: Planner, sheet_id: Int) {
     """)
 }
 
-fn find_placements(edit tx: Tx, shares: Shares) -> List<Placement> {
+fn find_entries(edit tx: Tx, shares: Shares) -> List<Entry> {
   claim if succeeds { pair_up(shares, _) returned result }
 
   ids = shares.map(share => share.job_id)
@@ -164,7 +166,7 @@ fn find_placements(edit tx: Tx, shares: Shares) -> List<Placement> {
 }
 
 // Gives each share its job, from those that were found.
-fn pair_up(shares: Shares, found: [Job]) -> List<Placement> {
+fn pair_up(shares: Shares, found: [Job]) -> List<Entry> {
   spec unknown = shares.map(share => share.job_id).filter(id => not found.any(job => job.id == id))
   claim never panics
   claim succeeds == unknown.is_empty()
@@ -173,10 +175,8 @@ fn pair_up(shares: Shares, found: [Job]) -> List<Placement> {
   }
 
   claim if succeeds {
-    result.size == shares.size and every at, placed in result {
-      found.has(placed.job)
-        and placed.job.id == shares[at].job_id
-        and placed.slots == shares[at].slots
+    result.size == shares.size and every at, entry in result {
+      found.has(entry.job) and entry.job.id == shares[at].job_id and entry.slots == shares[at].slots
     }
   }
 
@@ -186,28 +186,26 @@ fn pair_up(shares: Shares, found: [Job]) -> List<Placement> {
     fail refusals.naming(error.bad_request("These jobs don't exist.", code: "unknown_job"), missing)
   }
 
-  shares.map(share => Placement { job: jobs[share.job_id], slots: share.slots })
+  shares.map(share => Entry { job: jobs[share.job_id], slots: share.slots })
 }
 
 // Puts the jobs on the sheet and sets its run length, unless the plan is refused. Transactions are
 // serializable, so of two planners who both see a job waiting, one is run again and sees it taken.
 fn commit_plan(edit tx: Tx, planner: Planner, sheet: plans.Sheet, shares: Shares) {
   // An unknown job is reported before any other fault in the jobs.
-  claim before plans.run_length(judged, placements) {
-    find_placements(_, shares) returned placements and judged == sheet
+  claim before choices.decide(judged, entries) {
+    find_entries(_, shares) returned entries and judged == sheet
   }
 
   claim every pair_up failed e { fails e }
-  claim every plans.run_length failed refusal {
+  claim every choices.decide failed refusal {
     fails error.Error(e) and e == refusals.of_plan(refusal, sheet)
   }
 
-  placements = find_placements(edit tx, shares)
-  run_length = plans.run_length(sheet, placements) catch refusal {
-    fail refusals.of_plan(refusal, sheet)
-  }
+  entries = find_entries(edit tx, shares)
+  plan = choices.decide(sheet, entries) catch refusal { fail refusals.of_plan(refusal, sheet) }
 
-  save_plan(edit tx, planner, sheet, placements, run_length)
+  save_plan(edit tx, planner, sheet, plan.placements, plan.run_length)
 }
 
 fn save_plan(

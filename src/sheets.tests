@@ -69,7 +69,7 @@ test "a plan with every fault is refused for each in turn, as they're put right"
     _ = shop.print(staff.planner, 1, 1)
     _ = gang(staff.planner, 2, [])
 
-    var jobs: List<(Int, Int)> = [(small, 1), (large, 2), (kraft, 1), (printed, 1), (9, 1), (9, 1)]
+    var jobs: List<(Int, Int?)> = [(small, 1), (large, 2), (kraft, 1), (printed, 1), (9, 1), (9, 1)]
     expect regang(staff.planner, 1, 7, jobs).text_at("code") == "sheet_printed"
     expect regang(staff.planner, 2, 7, jobs).text_at("code") == "stale_version"
     expect regang(staff.planner, 2, 1, jobs).text_at("field") == "jobs"

@@ -89,10 +89,10 @@ pub fn Shop.job(self, quantity: Int, overrun_limit: Int) -> Int {
 }
 
 pub type Percent = Decimal(2)
-data Share is json.Json { job_id: Int, slots: Int }
+data Share is json.Json { job_id: Int, slots: Int? }
 
-// `jobs` has each job's id, and how many slots it gets.
-fn plan_of(jobs: [(Int, Int)], spoilage: Percent) -> json.Writer {
+// `jobs` has each job's id, and how many slots it gets unless it's open.
+fn plan_of(jobs: [(Int, Int?)], spoilage: Percent) -> json.Writer {
   json.object()
     .put("spoilage_percent", spoilage)
     .put("jobs", jobs.map(((job_id, slots)) => Share { job_id, slots }))
@@ -102,7 +102,7 @@ fn plan_of(jobs: [(Int, Int)], spoilage: Percent) -> json.Writer {
 pub fn gang(
   planner: TestClient,
   slots: Int,
-  jobs: [(Int, Int)],
+  jobs: [(Int, Int?)],
   spoilage: Percent = 0,
   paper_id: Int = 1,
   ink_ids: [Int] = [2, 1],
@@ -116,7 +116,7 @@ pub fn regang(
   planner: TestClient,
   sheet_id: Int,
   version: Int,
-  jobs: [(Int, Int)],
+  jobs: [(Int, Int?)],
   spoilage: Percent = 0,
 ) -> Reply {
   planner.put("/sheets/{sheet_id}/plan", plan_of(jobs, spoilage).put("version", version).finish())
@@ -129,4 +129,22 @@ pub fn print(planner: TestClient, sheet_id: Int, version: Int) -> Reply {
 // The ids of the jobs that a reply lists.
 pub fn job_ids(reply: Reply, list: Str = "jobs") -> List<Int> {
   List.filled_by(reply.int_at("{list}.size"), at => reply.int_at("{list}.{at}.job_id"))
+}
+
+// Adds these orders for one new customer. In a new shop, their ids count from 1.
+pub fn Shop.jobs(self, quantities: [Int], overrun_limit: Int) {
+  customer_id = add_customer(@sales, overrun_limit)
+  for quantity in quantities { _ = order(@sales, customer_id, quantity) }
+}
+
+pub fn all_open(ids: [Int]) -> List<(Int, Int?)> { ids.map(id => (id, none)) }
+
+// One number for each job that a reply lists.
+pub fn per_job(reply: Reply, field: Str) -> List<Int> {
+  List.filled_by(reply.int_at("jobs.size"), at => reply.int_at("jobs.{at}.{field}"))
+}
+
+pub fn Shop.waiting_ids(self) -> List<Int> {
+  page = @planner.get("/jobs?waiting=true")
+  List.filled_by(page.int_at("items.size"), at => page.int_at("items.{at}.id"))
 }
