@@ -49,9 +49,7 @@ fn list_candidates(_: Planner, edit tx: Tx, id: Int, wanted: Wanted) -> Page<Can
 // The next that match the sheet. It reads one more than a page tries, to tell whether any are left.
 fn waiting_jobs(edit tx: Tx, sheet: plans.Sheet, after: Int) -> List<Job> {
   tx.all<Job>("""
-    select * from {sheet_rows.jobs()}
-    where sheet_id is null and paper_id = {sheet.setup.paper_id}
-      and ink_ids = {sheet.setup.ink_ids}::int8[] and id > {after}
-    order by id limit {max_tried + 1}
+    select * from {sheet_rows.waiting_jobs(sheet.setup)}
+    where id > {after} order by id limit {max_tried + 1}
     """)
 }

@@ -11,6 +11,8 @@ import ./runs { RunLength, Slots, Window }
 // A job in a plan. It's open if `slots` is none.
 pub data Entry { job: Job, slots: Slots? }
 
+// ## Stretches
+
 // Runs that work for some jobs, and how many slots those jobs then take in all. A list of these has
 // the shortest runs first. Each takes fewer slots than the one before, so there are 1,000 at most.
 data Stretch { window: Window, slots: SlotCount }
@@ -59,6 +61,8 @@ fn stretches_for(sheet: Sheet, entries: [Entry]) -> List<Stretch> {
 
   stretches
 }
+
+// ## Choosing slots
 
 // An open job gets the fewest slots that cover its order.
 fn Entry.placed_for(self, run: RunLength, sheet: Sheet) -> Placement {
@@ -110,4 +114,31 @@ pub fn decide(sheet: Sheet, entries: [Entry]) -> Plan {
 
   run_length = plans.run_length(sheet, placements)
   Plan { placements, run_length }
+}
+
+// ## Filling
+
+// The listed jobs, and then each waiting job that can join those before it within `longest_run`.
+fn with_added(sheet: Sheet, listed: [Entry], waiting: [Job], longest_run: Int) -> List<Entry> {
+  var entries = copy listed, stretches = stretches_for(sheet, listed)
+  for job in waiting {
+    if job.sheet_id is not none or job.setup != sheet.setup { continue }
+
+    entry = Entry { job, slots: none }
+    joined = combine(stretches, entry.stretches(sheet), sheet)
+    if joined.first() is some(stretch) and stretch.window.shortest <= longest_run {
+      entries.push(entry)
+      stretches = joined
+    }
+  }
+
+  entries
+}
+
+// Like `decide`, but adds what it can of the waiting jobs, in their order.
+pub fn fill(sheet: Sheet, listed: [Entry], waiting: [Job], longest_run: Int) -> Plan {
+  require listed.size <= 1000
+
+  _ = decide(sheet, listed)
+  decide(sheet, with_added(sheet, listed, waiting, longest_run))
 }

@@ -96,3 +96,21 @@ test "the jobs in conflict are those that a search leaves" (
 
   expect in_conflict(sheet, entries) == left
 }
+
+test "filling adds the jobs that a search would" (
+  orders: Orders,
+  width: Width,
+  listed_count: Given,
+  longest_run: Copies,
+) {
+  (sheet, entries) = (sheet_of(width, 5), drawn(orders))
+  listed = entries.first_items(listed_count - 1)
+  waiting = entries[listed.size..].map(entry => copy entry.job)
+  var expected = copy listed
+  for job in waiting {
+    tried = expected + [Entry { job, slots: none }]
+    if search(sheet, tried) is some((run, _)) and run <= longest_run { expected = tried }
+  }
+
+  expect with_added(sheet, listed, waiting, longest_run) == expected
+}

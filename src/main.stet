@@ -31,8 +31,10 @@ claim before access.accounts(_) inside http.run_route { access.check_token retur
 // Jobs are only put on a sheet by a plan that was accepted in the same transaction, with its run.
 claim never uses access.jobs_to_place except [sheets.save_plan, sheets.release_jobs]
 
-claim before sheets.save_plan(_, _, sheet, placements, run_length) inside db.change {
-  plans.run_length(sheet, placements) returned run_length
+claim before sheets.save_plan(_, _, sheet, plan) inside db.change {
+  any plans.run_length(judged, placements) returned run_length {
+    judged == sheet and placements == plan.placements and run_length == plan.run_length
+  }
 }
 
 // Unless it has added one, no transaction changes a sheet or its jobs until it has found a sheet
@@ -50,7 +52,7 @@ claim before access.jobs_to_place(_) inside db.change {
 }
 
 // A new plan makes a new version, so nobody can print or replace a plan that they haven't seen.
-claim before sheets.save_plan(_, _, sheet, _, _) inside db.change {
+claim before sheets.save_plan(_, _, sheet, _) inside db.change {
   access.sheets_to_add called or any sheets.start_next_version(_, _, current, _) returned _ {
     current.id == sheet.id and sheet_rows.find_unprinted returned current
   }

@@ -36,6 +36,7 @@ fn Orders.get(self, at: Int) -> Order {
 type Pick = Int where 0 <= it < job_count
 type Picks = List<Pick> where it.size <= 3
 type Width = Int where 1 <= it <= 3
+type FillToRun = Int where 1 <= it <= 30
 type Waste = Int where 0 <= it <= 80
 type Hundredths = Int where 0 <= it <= 99
 
@@ -53,7 +54,9 @@ data Draft {
 type Action =
   | plan(Draft, like: Pick?)
   | plan_nothing(like: Pick)
+  | fill(Draft?, FillToRun, like: Pick)
   | replan(Pick, Draft)
+  | refill(Pick, Draft?, FillToRun)
   | replan_stale(Pick, Draft)
   | print(Pick)
   | discard(Pick)
@@ -78,6 +81,11 @@ fn Draft.plan(self) -> Plan {
   Plan { jobs, percent: Percent.units(@percent.0 * 100 + @percent.1) }
 }
 
+fn filling(draft: Draft?, fill_to_run: Int) -> Plan {
+  listed = draft.map(each => each.plan()) else Plan { jobs: [] }
+  Plan { ..listed, fill_to_run }
+}
+
 // One of the sheets, or if there are none, one that doesn't exist.
 fn pick_sheet(plain: Model, pick: Pick, versions_behind: Int = 0) -> Seen {
   if plain.gangs.is_empty() { return Seen { id: 99, version: 1 } }
@@ -89,7 +97,9 @@ fn Action.request(self, orders: Orders, plain: Model) -> Request {
   match self {
     :plan(draft, like) => :plan(orders.get(like else draft.first.0).setup, draft.plan())
     :plan_nothing(like) => :plan(orders.get(like).setup, Plan { jobs: [] })
+    :fill(draft, run, like) => :plan(orders.get(like).setup, filling(draft, run))
     :replan(pick, draft) => :replan(pick_sheet(plain, pick), draft.plan())
+    :refill(pick, draft, run) => :replan(pick_sheet(plain, pick), filling(draft, run))
     :replan_stale(pick, draft) => :replan(pick_sheet(plain, pick, versions_behind: 1), draft.plan())
     :print(pick) => :print(pick_sheet(plain, pick))
     :discard(pick) => :discard(pick_sheet(plain, pick))

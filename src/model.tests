@@ -12,7 +12,7 @@ pub const sheet_slots = 5
 pub data Setup { paper_id: Int = 1, ink_ids: List<Int> = [1, 2] }
 
 // `jobs` has each job's id, and its slots unless it's open.
-pub data Plan { jobs: List<(Int, Int?)>, percent: Percent = 0 }
+pub data Plan { jobs: List<(Int, Int?)>, percent: Percent = 0, fill_to_run: Int? = none }
 
 // A sheet, and the version of it that a planner saw.
 pub data Seen { id: Int, version: Int }
@@ -165,6 +165,25 @@ fn Model.choose(self, sheet_id: Int?, setup: Setup, plan: Plan) -> (Layout, Int)
   fail Answer { status: 422, code: "no_slot_choice", named: left.map(job => job.0) }
 }
 
+// The same, after trying each waiting job in turn if the plan asks for that.
+fn Model.fill(self, sheet_id: Int?, setup: Setup, plan: Plan) -> (Layout, Int) {
+  var accepted = @choose(sheet_id, setup, plan), jobs = copy plan.jobs
+  longest = plan.fill_to_run else return accepted
+  for id in @orders.keys().sorted() {
+    if @place_of(id) is not none or jobs.any(job => job.0 == id) { continue }
+    tried = @choose(sheet_id, setup, Plan { ..plan, jobs: jobs + [(id, none)] }) catch _ {
+      continue
+    }
+
+    if tried.1 <= longest {
+      accepted = tried
+      jobs.push((id, none))
+    }
+  }
+
+  accepted
+}
+
 // Returns the position of a sheet that can be changed, or fails with the refusal.
 fn Model.open(self, seen: Seen) -> Int {
   at = @gangs.find_where(gang => gang.id == seen.id) else fail Answer { status: 404 }
@@ -193,14 +212,14 @@ fn Model.set_limit(edit self, customer: Int, limit: Int) {
 fn Model.carry_out(edit self, request: Request, new_id: Int) -> Answer {
   match request {
     :plan(setup, plan) => {
-      (layout, run) = @choose(none, setup, plan)
+      (layout, run) = @fill(none, setup, plan)
       gang = Gang { id: new_id, version: 1, setup, plan: layout, run }
       @gangs.push(gang)
       Answer { status: 201, sheet: @show(gang) }
     }
     :replan(seen, plan) => {
       at = @open(seen)
-      (layout, run) = @choose(seen.id, @gangs[at].setup, plan)
+      (layout, run) = @fill(seen.id, @gangs[at].setup, plan)
       @gangs[at] = Gang { ..@gangs[at], version: seen.version + 1, plan: layout, run }
       Answer { status: 200, sheet: @show(@gangs[at]) }
     }
@@ -291,10 +310,12 @@ pub fn set_up(staff: Shop, limits: [Int], orders: [Order]) -> Model {
 
 pub fn send(staff: Shop, request: Request) -> Reply {
   match request {
-    :plan(setup, plan) =>
-      shop.gang(staff.planner, sheet_slots, plan.jobs, plan.percent, setup.paper_id, setup.ink_ids)
+    :plan(setup, plan) => shop.gang(
+      staff.planner, sheet_slots, plan.jobs, plan.percent, setup.paper_id, setup.ink_ids,
+      plan.fill_to_run,
+    )
     :replan(seen, plan) =>
-      shop.regang(staff.planner, seen.id, seen.version, plan.jobs, plan.percent)
+      shop.regang(staff.planner, seen.id, seen.version, plan.jobs, plan.percent, plan.fill_to_run)
     :print(seen) => shop.print(staff.planner, seen.id, seen.version)
     :discard(seen) => staff.planner.delete("/sheets/{seen.id}?version={seen.version}")
     :set_limit(customer, limit) =>

@@ -19,6 +19,12 @@ fn add_to_first() -> Request { :replan(seen(1), Plan { jobs: [(1, 1), (wanted, 1
 fn add_to_second() -> Request { :replan(seen(2), Plan { jobs: [(2, 1), (wanted, 1)] }) }
 fn add_to_new() -> Request { :plan(Setup {}, Plan { jobs: [(wanted, 1)] }) }
 
+fn fill_new() -> Request { :plan(Setup {}, Plan { jobs: [], fill_to_run: 12 }) }
+
+fn fill_first() -> Request {
+  :replan(seen(1), Plan { jobs: [(1, none)], fill_to_run: 12 })
+}
+
 // Each request comes from different people. They have idempotency keys, so they can try again.
 data Race { teams: [Shop; 2], requests: [Request; 2], before: Model }
 
@@ -84,11 +90,22 @@ test "whatever fails while a sheet's new plan races another or a cancel, one of 
   })
 }
 
+test "when two planners fill at once, both are accepted and one gets the waiting job" {
+  set_time_limit(5m)
+  with_race([fill_new(), each(fill_new(), fill_first())], race => {
+    replies = simulate(only: [], () => race.run())
+    expect replies.all(reply => reply.status() < 300)
+    race.expect_one_at_a_time(replies)
+  })
+}
+
 fn any_change() -> Request {
   each(
     add_to_first(),
     add_to_second(),
     add_to_new(),
+    fill_new(),
+    fill_first(),
     :replan(seen(1), Plan { jobs: [] }),
     :replan(seen(1), Plan { jobs: [(1, 1), (2, 1)] }),
     :replan(seen(2), Plan { jobs: [(1, 1)] }),

@@ -56,6 +56,12 @@ pub fn jobs() -> sql.Rows<Job> {
     """
 }
 
+// The waiting jobs that have this paper and these inks.
+pub fn waiting_jobs(setup: Setup) -> sql.Rows<Job> {
+  jobs()
+    .where("sheet_id is null and paper_id = {setup.paper_id} and ink_ids = {setup.ink_ids}::int8[]")
+}
+
 pub fn placements(edit tx: Tx, sheet_id: Int) -> List<Placement> {
   tx.all<Placement>("""
     select job.*, overrun_limit

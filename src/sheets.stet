@@ -8,7 +8,7 @@ import server/row
 import server/verbs { Verbs }
 import ./access { Employee, Planner }
 import ./catalog { InkChoice }
-import ./choices { Entry }
+import ./choices { Entry, Plan }
 import ./fields { Paging }
 import ./plans { Job, Placement }
 import ./refusals { is_refusal }
@@ -56,12 +56,16 @@ fn show_sheet(_: Employee, edit tx: Tx, id: Int) -> SheetView { view(edit tx, id
 data Share is Json { job_id: Int, slots: Slots? }
 type Shares = List<Share> where it.size <= 1000
 
+// The longest run that a planner will accept to get waiting jobs on as well.
+type FillToRun = Int where 1 <= it <= 1_000_000_000
+
 data NewSheet is Json {
   paper_id: Int,
   ink_ids: InkChoice,
   slots: Slots,
   spoilage_percent: Spoilage,
   jobs: Shares = [],
+  fill_to_run: FillToRun?,
 }
 
 fn add_sheet(planner: Planner, edit tx: Tx, new: NewSheet) -> Created<SheetView> {
@@ -72,11 +76,17 @@ fn add_sheet(planner: Planner, edit tx: Tx, new: NewSheet) -> Created<SheetView>
     returning *
     """))
 
-  commit_plan(edit tx, planner, added.sheet(), new.jobs)
+  plan = work_out(edit tx, added.sheet(), new.jobs, new.fill_to_run)
+  save_plan(edit tx, planner, added.sheet(), plan)
   Created(view(edit tx, added.id))
 }
 
-data NewPlan is Json { version: Int, spoilage_percent: Spoilage, jobs: Shares }
+data NewPlan is Json {
+  version: Int,
+  spoilage_percent: Spoilage,
+  jobs: Shares,
+  fill_to_run: FillToRun?,
+}
 
 // Jobs that the new plan leaves out go back to waiting.
 fn replan(planner: Planner, edit tx: Tx, id: Int, new: NewPlan) -> SheetView {
@@ -85,23 +95,22 @@ fn replan(planner: Planner, edit tx: Tx, id: Int, new: NewPlan) -> SheetView {
     sheet_rows.find_unprinted(_, id) returned sheet and seen == new.version
   }
 
-  claim before commit_plan(_, _, _, shares) { check_version returned _ and shares == new.jobs }
+  claim before work_out(_, _, shares, _) { check_version returned _ and shares == new.jobs }
   claim before pair_up(_, _) { check_version returned _ }
 
   // Whichever of them refuses, that's the reply.
   claim every sheet_rows.find_unprinted failed e { fails e }
   claim every check_version failed e { fails e }
-  claim every commit_plan failed e { fails e }
+  claim every work_out failed e { fails e }
 
   current = sheet_rows.find_unprinted(edit tx, id)
   start_next_version(edit tx, planner, current, new.version)
+  sheet = plans.Sheet { ..current.sheet(), spoilage: new.spoilage_percent }
+
+  // The old jobs are released afterward, so that filling doesn't find them waiting.
+  plan = work_out(edit tx, sheet, new.jobs, new.fill_to_run)
   release_jobs(edit tx, planner, id)
-  commit_plan(
-    edit tx,
-    planner,
-    plans.Sheet { ..current.sheet(), spoilage: new.spoilage_percent },
-    new.jobs,
-  )
+  save_plan(edit tx, planner, sheet, plan)
   view(edit tx, id)
 }
 
@@ -189,12 +198,26 @@ fn pair_up(shares: Shares, found: [Job]) -> List<Entry> {
   shares.map(share => Entry { job: jobs[share.job_id], slots: share.slots })
 }
 
-// Puts the jobs on the sheet and sets its run length, unless the plan is refused. Transactions are
-// serializable, so of two planners who both see a job waiting, one is run again and sees it taken.
-fn commit_plan(edit tx: Tx, planner: Planner, sheet: plans.Sheet, shares: Shares) {
+// Filling tries this many waiting jobs at most.
+const max_tried = 2000
+
+// The jobs that filling tries, oldest first.
+fn find_unlisted(edit tx: Tx, sheet: plans.Sheet, shares: Shares) -> List<Job> {
+  tx.all<Job>("""
+    select * from {sheet_rows.waiting_jobs(sheet.setup)}
+    where id <> all({shares.map(share => share.job_id)}) order by id limit {max_tried}
+    """)
+}
+
+// Returns the plan that a request comes to, or fails with its refusal. It only reads.
+fn work_out(edit tx: Tx, sheet: plans.Sheet, shares: Shares, fill_to_run: FillToRun?) -> Plan {
   // An unknown job is reported before any other fault in the jobs.
   claim before choices.decide(judged, entries) {
-    find_entries(_, shares) returned entries and judged == sheet
+    judged == sheet and (find_entries(_, shares) returned entries or choices.fill called)
+  }
+
+  claim before choices.fill(filled, entries, _, longest_run) {
+    filled == sheet and find_entries(_, shares) returned entries and fill_to_run == longest_run
   }
 
   claim every pair_up failed e { fails e }
@@ -202,21 +225,20 @@ fn commit_plan(edit tx: Tx, planner: Planner, sheet: plans.Sheet, shares: Shares
     fails error.Error(e) and e == refusals.of_plan(refusal, sheet)
   }
 
-  entries = find_entries(edit tx, shares)
-  plan = choices.decide(sheet, entries) catch refusal { fail refusals.of_plan(refusal, sheet) }
-
-  save_plan(edit tx, planner, sheet, plan.placements, plan.run_length)
+  listed = find_entries(edit tx, shares)
+  {
+    longest_run = fill_to_run else return choices.decide(sheet, listed)
+    choices.fill(sheet, listed, find_unlisted(edit tx, sheet, shares), longest_run)
+  } catch plans.Refusal(refusal) {
+    fail refusals.of_plan(refusal, sheet)
+  }
 }
 
-fn save_plan(
-  edit tx: Tx,
-  planner: Planner,
-  sheet: plans.Sheet,
-  placements: [Placement],
-  run_length: RunLength,
-) {
-  ids = placements.map(placed => placed.job.id)
-  slots = placements.map(placed => Int(placed.slots))
+// Puts the jobs on the sheet and sets its run length. Transactions are serializable, so of two
+// planners who both see a job waiting, one is run again and sees it taken.
+fn save_plan(edit tx: Tx, planner: Planner, sheet: plans.Sheet, plan: Plan) {
+  ids = plan.placements.map(placed => placed.job.id)
+  slots = plan.placements.map(placed => Int(placed.slots))
   tx.execute("""
     update {access.jobs_to_place(planner)}
     set sheet_id = {sheet.id}, slots = ({slots}::int8[])[array_position({ids}::int8[], job.id)]
@@ -224,6 +246,6 @@ fn save_plan(
     """)
   tx.must_change("""
     update {access.sheets_to_change(planner)}
-    set spoilage_percent = {sheet.spoilage}, run_length = {run_length} where id = {sheet.id}
+    set spoilage_percent = {sheet.spoilage}, run_length = {plan.run_length} where id = {sheet.id}
     """)
 }

@@ -92,10 +92,11 @@ pub type Percent = Decimal(2)
 data Share is json.Json { job_id: Int, slots: Int? }
 
 // `jobs` has each job's id, and how many slots it gets unless it's open.
-fn plan_of(jobs: [(Int, Int?)], spoilage: Percent) -> json.Writer {
-  json.object()
+fn plan_of(jobs: [(Int, Int?)], spoilage: Percent, fill_to_run: Int?) -> json.Writer {
+  plan = json.object()
     .put("spoilage_percent", spoilage)
     .put("jobs", jobs.map(((job_id, slots)) => Share { job_id, slots }))
+  if fill_to_run is some(run) { plan.put("fill_to_run", run) } else { plan }
 }
 
 // By default, the sheet has `order`'s usual paper and inks.
@@ -106,9 +107,12 @@ pub fn gang(
   spoilage: Percent = 0,
   paper_id: Int = 1,
   ink_ids: [Int] = [2, 1],
+  fill_to_run: Int? = none,
 ) -> Reply {
-  body =
-    plan_of(jobs, spoilage).put("paper_id", paper_id).put("ink_ids", ink_ids).put("slots", slots)
+  body = plan_of(jobs, spoilage, fill_to_run)
+    .put("paper_id", paper_id)
+    .put("ink_ids", ink_ids)
+    .put("slots", slots)
   planner.post("/sheets", body.finish())
 }
 
@@ -118,8 +122,12 @@ pub fn regang(
   version: Int,
   jobs: [(Int, Int?)],
   spoilage: Percent = 0,
+  fill_to_run: Int? = none,
 ) -> Reply {
-  planner.put("/sheets/{sheet_id}/plan", plan_of(jobs, spoilage).put("version", version).finish())
+  planner.put(
+    "/sheets/{sheet_id}/plan",
+    plan_of(jobs, spoilage, fill_to_run).put("version", version).finish(),
+  )
 }
 
 pub fn print(planner: TestClient, sheet_id: Int, version: Int) -> Reply {
@@ -147,4 +155,10 @@ pub fn per_job(reply: Reply, field: Str) -> List<Int> {
 pub fn Shop.waiting_ids(self) -> List<Int> {
   page = @planner.get("/jobs?waiting=true")
   List.filled_by(page.int_at("items.size"), at => page.int_at("items.{at}.id"))
+}
+
+// Jobs 1 to 6, of which only some can share a sheet of 8 slots, and job 7 on another paper.
+pub fn Shop.mixed_jobs(self) {
+  @jobs([1000, 5000, 500, 300, 1500, 480], 50)
+  _ = order(@sales, 1, 500, paper_id: 2)
 }

@@ -1,0 +1,91 @@
+// Plans that ask for waiting jobs to be added, with `fill_to_run`.
+import keys
+import tasks
+import server/scenarios
+import ./shop { all_open, gang, hire, job_ids, per_job, regang, with_shop }
+
+with scenarios
+with Keys, keys.KeyChecks = shop.secrets()
+
+test "waiting jobs are added, oldest first, while the run stays within fill_to_run" {
+  cases: List<(Int, Int, List<Int>, List<Int>, Int)> = [
+    (527, 527, [1, 3, 5, 6], [2, 1, 3, 1], 1),
+    (526, 264, [1, 3, 6], [4, 2, 2], 0),
+    (100, 132, [1], [8], 0),
+  ]
+  (fill_to_run, run, ids, slots, empty) = each(cases)
+  with_shop(staff => {
+    staff.mixed_jobs()
+    added = gang(staff.planner, 8, all_open([1]), spoilage: 5, fill_to_run: fill_to_run)
+    expect added.status() == 201
+    expect added.int_at("run_length") == run and added.int_at("empty_slots") == empty
+    expect job_ids(added) == ids and per_job(added, "slots") == slots
+    expect staff.waiting_ids() == [1, 2, 3, 4, 5, 6, 7].filter(id => not ids.has(id))
+  })
+}
+
+test "fill_to_run is a whole number from 1 to 1,000,000,000, or null" {
+  with_shop(staff => {
+    staff.mixed_jobs()
+    sheet = `"paper_id":1,"ink_ids":[1,2],"slots":8,"spoilage_percent":5,"jobs":[{"job_id":1}]`
+    plan = `"version":1,"spoilage_percent":5,"jobs":[{"job_id":1}]`
+    expect job_ids(staff.planner.post("/sheets", "\{{sheet},\"fill_to_run\":null}")) == [1]
+
+    for bad in ["0", "-1", "1000000001", "527.5", `"527"`] {
+      expect staff.planner.post("/sheets", "\{{sheet},\"fill_to_run\":{bad}}").status() == 400
+      expect staff.planner.put("/sheets/1/plan", "\{{plan},\"fill_to_run\":{bad}}").status() == 400
+    }
+
+    expect job_ids(regang(staff.planner, 1, 1, all_open([1]), fill_to_run: 1_000_000_000)) == [1, 2]
+  })
+}
+
+test "the listed jobs are refused just as they would be without filling" {
+  with_shop(staff => {
+    staff.jobs([1000, 600, 500], 100)
+    cases: List<(List<(Int, Int?)>, Text)> = [
+      ([(1, 2), (2, 2)], "no_run_length"),
+      ([(1, 2), (2, none)], "no_slot_choice"),
+      ([(1, 10), (2, none)], "too_many_slots"),
+    ]
+    for (jobs, code) in cases {
+      refused = gang(staff.planner, 10, jobs, fill_to_run: 1000)
+      expect refused.status() == 422 and refused.text_at("code") == code
+      expect refused.body == gang(staff.planner, 10, jobs).body
+    }
+  })
+}
+
+test "filling doesn't make room by changing slots that the planner gave" {
+  with_shop(staff => {
+    staff.jobs([300, 300, 100], 0)
+    added = gang(staff.planner, 4, [(1, 3)], fill_to_run: 1000)
+    expect job_ids(added) == [1, 3] and per_job(added, "slots") == [3, 1]
+  })
+}
+
+test "a job that a new plan takes off isn't put back" {
+  with_shop(staff => {
+    staff.mixed_jobs()
+    _ = gang(staff.planner, 8, all_open([1]), spoilage: 5, fill_to_run: 527)
+    changed = regang(staff.planner, 1, 1, all_open([1]), spoilage: 5, fill_to_run: 527)
+    expect changed.status() == 200
+    expect changed.int_at("version") == 2 and changed.int_at("run_length") == 176
+    expect job_ids(changed) == [1, 4]
+    expect per_job(changed, "slots") == [6, 2] and per_job(changed, "copies") == [1002, 334]
+    expect staff.waiting_ids() == [2, 3, 5, 6, 7]
+  })
+}
+
+test "two planners who fill at once share out the waiting jobs" {
+  with_shop(staff => {
+    staff.jobs([500; 6], 0)
+    planners = [staff.planner, hire("bo", "planner")]
+    replies = tasks.map_index(2, i => gang(planners[i], 4, [], fill_to_run: 500))
+    expect replies.all(reply => reply.status() == 201)
+
+    sheets =
+      replies.map(reply => (job_ids(reply), per_job(reply, "slots"), reply.int_at("run_length")))
+    expect sheets.sorted() == [([1, 2, 3, 4], [1, 1, 1, 1], 500), ([5, 6], [2, 2], 250)]
+  })
+}
