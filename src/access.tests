@@ -25,10 +25,14 @@ fn set_up_team(name: Str) -> Customer {
   )
   customer_id = shop.add_customer(sales, 20)
   jobs = List.filled_by(4, _ => order(sales, customer_id, 100).int_at("id"))
-  printed = gang(planner, 4, [(jobs[0], 1)]).int_at("id")
+  _ = gang(planner, 4, [(jobs[0], 1), (jobs[1], none)], fill_to_run: 100, is_preview: true)
+
+  // These runs are longer than `fill_to_run`, so the other jobs are left waiting.
+  printed = gang(planner, 4, [(jobs[0], 1)], fill_to_run: 99).int_at("id")
   _ = shop.print(planner, printed, 1)
   open = gang(planner, 4, []).int_at("id")
-  _ = shop.regang(planner, open, 1, [(jobs[1], 1)], spoilage: 5)
+  _ = shop.regang(planner, open, 1, [(jobs[1], 1)], fill_to_run: 100, is_preview: true)
+  _ = shop.regang(planner, open, 1, [(jobs[1], 1)], spoilage: 5, fill_to_run: 99)
   _ = planner.get("/sheets/{open}/candidates")
   _ = planner.delete("/sheets/{gang(planner, 4, [(jobs[2], 1)]).int_at("id")}?version=1")
 

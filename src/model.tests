@@ -308,14 +308,16 @@ pub fn set_up(staff: Shop, limits: [Int], orders: [Order]) -> Model {
   Model { limits, orders: entered, gangs: [] }
 }
 
-pub fn send(staff: Shop, request: Request) -> Reply {
+// Only a plan can be sent as a preview.
+pub fn send(staff: Shop, request: Request, is_preview: Bool = false) -> Reply {
   match request {
     :plan(setup, plan) => shop.gang(
       staff.planner, sheet_slots, plan.jobs, plan.percent, setup.paper_id, setup.ink_ids,
-      plan.fill_to_run,
+      plan.fill_to_run, is_preview,
     )
-    :replan(seen, plan) =>
-      shop.regang(staff.planner, seen.id, seen.version, plan.jobs, plan.percent, plan.fill_to_run)
+    :replan(seen, plan) => shop.regang(
+      staff.planner, seen.id, seen.version, plan.jobs, plan.percent, plan.fill_to_run, is_preview,
+    )
     :print(seen) => shop.print(staff.planner, seen.id, seen.version)
     :discard(seen) => staff.planner.delete("/sheets/{seen.id}?version={seen.version}")
     :set_limit(customer, limit) =>
@@ -368,9 +370,19 @@ pub fn look_at(staff: Shop) -> View {
   View { limits, jobs: items<Job>(staff, "/jobs"), sheets, offers }
 }
 
-// Sends a request to both, which have to give the same answer. Returns its status.
+// Sends a request to both, which have to give the same answer. A plan is previewed first.
+// Returns its status.
 pub fn Model.follow(edit self, staff: Shop, request: Request) -> Int {
-  given = answer_in(send(staff, request))
+  preview = if request is :plan(_, _) | :replan(_, _) {
+    some(send(staff, request, is_preview: true))
+  } else {
+    none
+  }
+
+  reply = send(staff, request)
+  if preview is some(shown) { shop.expect_preview_of(reply, shown) }
+
+  given = answer_in(reply)
   expect given == @answer(request, given)
   given.status
 }

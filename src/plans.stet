@@ -6,7 +6,8 @@ import sql { Row }
 import ./catalog { Setup }
 import ./runs { Demand, OverrunLimit, Quantity, RunLength, Slots, Spoilage, suits }
 
-pub data Sheet { id: Int, setup: Setup, slots: Slots, spoilage: Spoilage }
+// `id` is none in the preview of a new sheet.
+pub data Sheet { id: Int?, setup: Setup, slots: Slots, spoilage: Spoilage }
 
 // `overrun_limit` is the customer's, and `sheet_id` is none while the job is waiting.
 pub data Job {

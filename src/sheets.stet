@@ -20,6 +20,8 @@ pub fn add_routes(edit router: http.Router<access.Token>) {
   router.query("GET /sheets/:id", show_sheet)
   router.change("POST /sheets", add_sheet)
   router.change("PUT /sheets/:id/plan", replan)
+  router.query("POST /sheets/preview", preview_sheet)
+  router.query("POST /sheets/:id/preview", preview_plan)
   router.change("POST /sheets/:id/print", mark_printed)
   router.change("DELETE /sheets/:id", discard)
 }
@@ -29,10 +31,13 @@ pub fn add_routes(edit router: http.Router<access.Token>) {
 data JobOnSheet is Json { job_id: Int, slots: Slots, copies: Int, overrun: Int }
 data SheetView is Json { sheet: Flat<SheetRow>, empty_slots: Int, jobs: List<JobOnSheet> }
 
-fn view(edit tx: Tx, id: Int) -> SheetView {
-  sheet = sheet_rows.find(edit tx, id)
-  jobs = sheet_rows.placements(edit tx, id).map(placed => {
-    copies = runs.copies(sheet.run_length, sheet.spoilage_percent, placed.slots)
+fn show_jobs(
+  placements: [Placement],
+  run_length: RunLength,
+  spoilage: Spoilage,
+) -> List<JobOnSheet> {
+  placements.sorted_by(placed => placed.job.id).map(placed => {
+    copies = runs.copies(run_length, spoilage, placed.slots)
     JobOnSheet {
       job_id: placed.job.id,
       slots: placed.slots,
@@ -40,7 +45,11 @@ fn view(edit tx: Tx, id: Int) -> SheetView {
       overrun: copies - placed.job.quantity,
     }
   })
+}
 
+fn view(edit tx: Tx, id: Int) -> SheetView {
+  sheet = sheet_rows.find(edit tx, id)
+  jobs = show_jobs(sheet_rows.placements(edit tx, id), sheet.run_length, sheet.spoilage_percent)
   SheetView { empty_slots: sheet.slots - jobs.sum(job => job.slots), sheet: Flat(sheet), jobs }
 }
 
@@ -237,6 +246,8 @@ fn work_out(edit tx: Tx, sheet: plans.Sheet, shares: Shares, fill_to_run: FillTo
 // Puts the jobs on the sheet and sets its run length. Transactions are serializable, so of two
 // planners who both see a job waiting, one is run again and sees it taken.
 fn save_plan(edit tx: Tx, planner: Planner, sheet: plans.Sheet, plan: Plan) {
+  require sheet.id is not none
+
   ids = plan.placements.map(placed => placed.job.id)
   slots = plan.placements.map(placed => Int(placed.slots))
   tx.execute("""
@@ -248,4 +259,42 @@ fn save_plan(edit tx: Tx, planner: Planner, sheet: plans.Sheet, plan: Plan) {
     update {access.sheets_to_change(planner)}
     set spoilage_percent = {sheet.spoilage}, run_length = {plan.run_length} where id = {sheet.id}
     """)
+}
+
+// ## Previewing
+
+// A SheetView, without the fields that only a saved sheet has.
+data Preview is Json {
+  paper_id: Int,
+  ink_ids: List<Int>,
+  slots: Slots,
+  spoilage_percent: Spoilage,
+  run_length: RunLength,
+  empty_slots: Int,
+  jobs: List<JobOnSheet>,
+}
+
+fn preview(sheet: plans.Sheet, plan: Plan) -> Preview {
+  Preview {
+    paper_id: sheet.setup.paper_id,
+    ink_ids: sheet.setup.ink_ids,
+    slots: sheet.slots,
+    spoilage_percent: sheet.spoilage,
+    run_length: plan.run_length,
+    empty_slots: sheet.slots - plan.placements.sum(placed => placed.slots),
+    jobs: show_jobs(plan.placements, plan.run_length, sheet.spoilage),
+  }
+}
+
+fn preview_sheet(_: Planner, edit tx: Tx, new: NewSheet) -> Preview {
+  setup = catalog.find_setup(edit tx, new.paper_id, new.ink_ids)
+  sheet = plans.Sheet { id: none, setup, slots: new.slots, spoilage: new.spoilage_percent }
+  preview(sheet, work_out(edit tx, sheet, new.jobs, new.fill_to_run))
+}
+
+fn preview_plan(_: Planner, edit tx: Tx, id: Int, new: NewPlan) -> Preview {
+  current = sheet_rows.find_unprinted(edit tx, id)
+  check_version(current, new.version)
+  sheet = plans.Sheet { ..current.sheet(), spoilage: new.spoilage_percent }
+  preview(sheet, work_out(edit tx, sheet, new.jobs, new.fill_to_run))
 }

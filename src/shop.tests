@@ -108,12 +108,13 @@ pub fn gang(
   paper_id: Int = 1,
   ink_ids: [Int] = [2, 1],
   fill_to_run: Int? = none,
+  is_preview: Bool = false,
 ) -> Reply {
   body = plan_of(jobs, spoilage, fill_to_run)
     .put("paper_id", paper_id)
     .put("ink_ids", ink_ids)
     .put("slots", slots)
-  planner.post("/sheets", body.finish())
+  planner.post(if is_preview { "/sheets/preview" } else { "/sheets" }, body.finish())
 }
 
 pub fn regang(
@@ -123,11 +124,11 @@ pub fn regang(
   jobs: [(Int, Int?)],
   spoilage: Percent = 0,
   fill_to_run: Int? = none,
+  is_preview: Bool = false,
 ) -> Reply {
-  planner.put(
-    "/sheets/{sheet_id}/plan",
-    plan_of(jobs, spoilage, fill_to_run).put("version", version).finish(),
-  )
+  body = plan_of(jobs, spoilage, fill_to_run).put("version", version).finish()
+  if is_preview { return planner.post("/sheets/{sheet_id}/preview", body) }
+  planner.put("/sheets/{sheet_id}/plan", body)
 }
 
 pub fn print(planner: TestClient, sheet_id: Int, version: Int) -> Reply {
@@ -161,4 +162,17 @@ pub fn Shop.waiting_ids(self) -> List<Int> {
 pub fn Shop.mixed_jobs(self) {
   @jobs([1000, 5000, 500, 300, 1500, 480], 50)
   _ = order(@sales, 1, 500, paper_id: 2)
+}
+
+// A preview has the refusal that saving has, or the same sheet without its first three fields.
+pub fn expect_preview_of(saved: Reply, preview: Reply) {
+  if saved.status() >= 400 {
+    expect (preview.status(), preview.body) == (saved.status(), saved.body)
+    return
+  }
+
+  (id, version) = (saved.int_at("id"), saved.int_at("version"))
+  expect preview.status() == 200
+  expect saved.body
+    == "\{\"id\":{id},\"version\":{version},\"is_printed\":false,{preview.body[1..]}"
 }

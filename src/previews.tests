@@ -1,0 +1,91 @@
+// model.tests also previews each plan that it follows, and compares that with saving it.
+import keys
+import server/scenarios
+import ./shop { all_open, expect_preview_of, gang, job_ids, regang, with_shop }
+
+with scenarios
+with Keys, keys.KeyChecks = shop.secrets()
+
+test "a preview of a new sheet shows what saving would, and saves nothing" {
+  with_shop(staff => {
+    staff.mixed_jobs()
+    shown = gang(staff.planner, 8, all_open([1]), spoilage: 5, fill_to_run: 527, is_preview: true)
+    expect shown.int_at("run_length") == 527 and job_ids(shown) == [1, 3, 5, 6]
+    expect staff.planner.get("/sheets").int_at("items.size") == 0
+    expect staff.waiting_ids() == [1, 2, 3, 4, 5, 6, 7]
+
+    saved = gang(staff.planner, 8, all_open([1]), spoilage: 5, fill_to_run: 527)
+    expect saved.int_at("id") == 1  // The preview didn't even use up an id.
+    expect_preview_of(saved, shown)
+  })
+}
+
+test "a preview of a new plan leaves the sheet as it is, and is refused as saving would be" {
+  with_shop(staff => {
+    staff.mixed_jobs()
+    listed = all_open([1])
+    before = gang(staff.planner, 8, listed, spoilage: 5, fill_to_run: 527)
+    shown = regang(staff.planner, 1, 1, listed, 5, fill_to_run: 527, is_preview: true)
+    expect shown.status() == 200 and shown.int_at("run_length") == 176 and job_ids(shown) == [1, 4]
+    expect staff.planner.get("/sheets/1").body == before.body
+
+    stale = regang(staff.planner, 1, 2, listed, 5, fill_to_run: 527, is_preview: true)
+    expect stale.status() == 409 and stale.text_at("code") == "stale_version"
+    expect regang(staff.planner, 9, 1, listed, is_preview: true).status() == 404
+
+    _ = shop.print(staff.planner, 1, 1)
+    printed = regang(staff.planner, 1, each(1, 2), listed, 5, fill_to_run: 527, is_preview: true)
+    expect printed.status() == 409 and printed.text_at("code") == "sheet_printed"
+  })
+}
+
+test "only planners may preview" {
+  with_shop(staff => {
+    _ = gang(staff.planner, 8, [])
+    for other in [staff.sales, shop.admin()] {
+      expect gang(other, 8, [], is_preview: true).status() == 403
+      expect regang(other, 1, 1, [], is_preview: true).status() == 403
+    }
+  })
+}
+
+test "a preview of a malformed sheet gets the 400 that saving does" {
+  with_shop(staff => {
+    staff.jobs([100], 0)
+    cases: List<(Int, List<Int>, Int, Int, Int)> = [
+      (0, [1], 1, 1, 5),
+      (4, [1, 1], 1, 1, 5),
+      (4, [9], 1, 1, 5),
+      (4, [9], 9, 1, 5),
+      (4, [9], 1, 9, 5),
+      (4, [1], 1, 1, 0),
+    ]
+    for (slots, ids, paper_id, ink_id, fill_to_run) in cases {
+      replies = [true, false].map(
+        is_preview => gang(
+          staff.planner,
+          slots,
+          all_open(ids),
+          0,
+          paper_id,
+          [ink_id, 2],
+          fill_to_run,
+          is_preview,
+        )
+      )
+      expect replies[1].status() == 400
+      expect_preview_of(replies[1], replies[0])
+    }
+  })
+}
+
+test "a preview is never replayed under an idempotency key, and leaves the key for saving" {
+  with_shop(staff => {
+    planner = staff.planner.with_header("idempotency-key", "k")
+    expect job_ids(gang(planner, 4, [], fill_to_run: 100, is_preview: true)).is_empty()
+
+    staff.jobs([100], 0)
+    expect job_ids(gang(planner, 4, [], fill_to_run: 100, is_preview: true)) == [1]
+    expect gang(planner, 4, [], fill_to_run: 100).status() == 201
+  })
+}
