@@ -18,10 +18,15 @@ import ./sheet_rows { SheetRow }
 pub fn add_routes(edit router: http.Router<access.Token>) {
   router.read("GET /sheets", list_sheets)
   router.query("GET /sheets/:id", show_sheet)
-  router.change("POST /sheets", add_sheet)
-  router.change("PUT /sheets/:id/plan", replan)
-  router.query("POST /sheets/preview", preview_sheet)
-  router.query("POST /sheets/:id/preview", preview_plan)
+
+  // Filling around 1,000 open jobs takes more than the usual 250 ms.
+  router.with(http.Options { cpu: 3s }, planning => {
+    planning.change("POST /sheets", add_sheet)
+    planning.change("PUT /sheets/:id/plan", replan)
+    planning.query("POST /sheets/preview", preview_sheet)
+    planning.query("POST /sheets/:id/preview", preview_plan)
+  })
+
   router.change("POST /sheets/:id/print", mark_printed)
   router.change("DELETE /sheets/:id", discard)
 }
