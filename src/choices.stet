@@ -3,7 +3,7 @@
 // At any one run, the best choice for an open job is the fewest slots that cover its order, since
 // more would only add to its overrun and take up room. So there's no need to search the choices.
 // The runs that work fall into stretches, over each of which those fewest slots stay the same.
-must not panic
+must only panic explicitly
 
 import ./plans { Job, Placement, Refusal, Sheet }
 import ./runs { RunLength, Slots, Window }
@@ -64,14 +64,30 @@ fn stretches_for(sheet: Sheet, entries: [Entry]) -> List<Stretch> {
 
 // ## Choosing slots
 
+// The placements start with these jobs, and those that gave their slots have them.
+spec fn keeps(placements: [Placement], entries: [Entry]) -> Bool {
+  entries.size <= placements.size and every at, entry in entries {
+    placements[at].job == entry.job and (entry.slots is none or entry.slots == placements[at].slots)
+  }
+}
+
 // An open job gets the fewest slots that cover its order.
 fn Entry.placed_for(self, run: RunLength, sheet: Sheet) -> Placement {
-  slots = @slots else @job.quantity.ceil_div(runs.copies(run, sheet.spoilage, 1))
+  claim result.job == @job and (@slots is none or @slots == result.slots)
+
+  if @slots is some(given) { return Placement { job: @job, slots: given } }
+  good_sheets = runs.copies(run, sheet.spoilage, 1)
+  if good_sheets < 1 { panic("a run that works has a good sheet") }
+  slots = Slots.of(@job.quantity.ceil_div(good_sheets)) else panic("a run that works has room")
   Placement { job: @job, slots }
 }
 
 // Gives the open jobs the slots that make the run shortest. Returns none if no choice works.
 fn best(sheet: Sheet, entries: [Entry]) -> List<Placement>? {
+  claim if result is some(placements) {
+    placements.size == entries.size and keeps(placements, entries)
+  }
+
   run = (try stretches_for(sheet, entries).first()).window.shortest
   entries.map(entry => entry.placed_for(run, sheet))
 }
@@ -103,6 +119,9 @@ pub data Plan { placements: List<Placement>, run_length: RunLength }
 // Chooses slots for any open jobs, and judges them as a planner's own. Fails with a Refusal.
 pub fn decide(sheet: Sheet, entries: [Entry]) -> Plan {
   require entries.size <= 1000
+  claim if succeeds {
+    result.placements.size == entries.size and keeps(result.placements, entries)
+  }
 
   // Until its slots are chosen, an open job counts as one.
   var placements = entries.map(entry => Placement { job: entry.job, slots: entry.slots else 1 })
@@ -120,6 +139,8 @@ pub fn decide(sheet: Sheet, entries: [Entry]) -> Plan {
 
 // The listed jobs, and then each waiting job that can join those before it within `longest_run`.
 fn with_added(sheet: Sheet, listed: [Entry], waiting: [Job], longest_run: Int) -> List<Entry> {
+  claim listed.is_prefix_of(result)
+
   var entries = copy listed, stretches = stretches_for(sheet, listed)
   for job in waiting {
     if job.sheet_id is not none or job.setup != sheet.setup { continue }
@@ -138,7 +159,13 @@ fn with_added(sheet: Sheet, listed: [Entry], waiting: [Job], longest_run: Int) -
 // Like `decide`, but adds what it can of the waiting jobs, in their order.
 pub fn fill(sheet: Sheet, listed: [Entry], waiting: [Job], longest_run: Int) -> Plan {
   require listed.size <= 1000
+  claim if succeeds { keeps(result.placements, listed) }
+
+  // The listed jobs have to be accepted by themselves.
+  claim if succeeds { decide(sheet, listed) returned _ }
 
   _ = decide(sheet, listed)
-  decide(sheet, with_added(sheet, listed, waiting, longest_run))
+  entries = with_added(sheet, listed, waiting, longest_run)
+  if entries.size > 1000 { panic("a job is only added if there's a slot for it") }
+  decide(sheet, entries)
 }

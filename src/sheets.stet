@@ -227,7 +227,7 @@ fn find_unlisted(edit tx: Tx, sheet: plans.Sheet, shares: Shares) -> List<Job> {
 fn work_out(edit tx: Tx, sheet: plans.Sheet, shares: Shares, fill_to_run: FillToRun?) -> Plan {
   // An unknown job is reported before any other fault in the jobs.
   claim before choices.decide(judged, entries) {
-    judged == sheet and (find_entries(_, shares) returned entries or choices.fill called)
+    judged == sheet and (fill_to_run is not none or find_entries(_, shares) returned entries)
   }
 
   claim before choices.fill(filled, entries, _, longest_run) {
