@@ -1,9 +1,9 @@
 # Gang Run Sheet Planner
 
 An HTTP service on Postgres that combines print jobs on shared press sheets. Sales staff enter
-orders and overrun limits. Planners give each job some of a sheet's slots and say how much spoilage
-they expect. The service finds the shortest run that suits every order, or names the jobs that
-conflict.
+orders and overrun limits. Planners list a sheet's jobs and say how much spoilage they expect. The
+service chooses any slots that they leave open, and finds the shortest run that suits every order, or
+names the jobs that conflict. It can also fill the sheet with waiting jobs, and preview a plan.
 
 ## Running it
 
@@ -36,6 +36,11 @@ post $ANN /jobs '{"customer_id": 1, "title": "Tags", "quantity": 450, "paper_id"
 post $PAT /sheets '{"paper_id": 1, "ink_ids": [1], "slots": 4, "spoilage_percent": 5,
   "jobs": [{"job_id": 1, "slots": 2}]}'
 get $PAT /sheets/1/candidates
+
+# Leave the slots to the service, and let it add waiting jobs. Job 1 gets two slots, and job 2 one.
+# This saves nothing. To save it, send the same body to PUT /sheets/1/plan.
+post $PAT /sheets/1/preview '{"version": 1, "spoilage_percent": 5, "jobs": [{"job_id": 1}],
+  "fill_to_run": 600}'
 ```
 
 ## How a run is worked out
@@ -43,6 +48,30 @@ get $PAT /sheets/1/candidates
 A sheet has equal slots, and each good sheet gives a job one copy for each slot that it has. Spoiled
 sheets are the run length times the spoilage, rounded up. A run *suits* a job if its copies are at
 least the quantity ordered, and at most that plus the customer's overrun limit.
+
+## Choosing slots, filling and previewing
+
+A job that leaves out `slots` is *open*. Open jobs get the slots that make the run as short as any
+choice allows, and at that run, each gets the fewest that cover its order. The rest stay empty. Jobs
+that give `slots` keep them. Once saved, chosen slots are like any others.
+
+If no choice works, the plan gets `no_slot_choice`. To find the jobs to name, the service goes from
+the last listed to the first, and drops each if no choice works for those that would remain.
+
+`fill_to_run`, from 1 to 1,000,000,000, is the longest run that the planner will accept to get more
+jobs on, spoiled sheets included.
+
+- The listed jobs are judged first, as they would be without it. If they alone need a longer run, the
+  plan is accepted with nothing added.
+- The service then tries the unlisted waiting jobs with the sheet's paper and inks, oldest first, and
+  **2,000 at most**. It adds each as an open job if the plan would then be accepted with a run of at
+  most `fill_to_run`. All open jobs' slots are chosen afresh each time.
+- A job that the request takes off the sheet isn't put back, and doesn't count toward the 2,000.
+
+A null for `slots` or `fill_to_run` counts as leaving it out.
+
+A preview gives the refusal that saving would, or else 200 with the sheet that saving would show,
+without `id`, `version` and `is_printed`. It changes nothing and reserves nothing.
 
 ## Routes
 
@@ -56,8 +85,10 @@ Each takes `Authorization: Bearer TOKEN`, apart from `GET /healthz`.
 | `POST /customers`, `PATCH /customers/:id` | sales | `name`, `overrun_limit` |
 | `POST /jobs` | sales | `customer_id`, `title`, `quantity`, `paper_id`, `ink_ids` |
 | `DELETE /jobs/:id` | sales | Nothing. The job has to be waiting |
-| `POST /sheets` | planner | `paper_id`, `ink_ids`, `slots`, `spoilage_percent`, and `jobs`, each with `job_id` and `slots` |
-| `PUT /sheets/:id/plan` | planner | `version`, `spoilage_percent`, `jobs`. Jobs that are left out go back to waiting |
+| `POST /sheets` | planner | `paper_id`, `ink_ids`, `slots`, `spoilage_percent`, an optional `fill_to_run`, and `jobs`, each with `job_id` and optional `slots` |
+| `PUT /sheets/:id/plan` | planner | `version`, `spoilage_percent`, `jobs`, and an optional `fill_to_run`. Jobs that are left out go back to waiting |
+| `POST /sheets/preview` | planner | The body of `POST /sheets` |
+| `POST /sheets/:id/preview` | planner | The body of `PUT /sheets/:id/plan` |
 | `POST /sheets/:id/print` | planner | `version`. The sheet is then final |
 | `DELETE /sheets/:id` | planner | `?version=`. Its jobs go back to waiting |
 | `GET /sheets/:id/candidates` | planner | Each job in the reply has `options`: the `slots` that it could take, and the `run_length` for each |
@@ -80,6 +111,7 @@ A refusal has an `error` to read. These also have a `code`, and some list the `j
 | 422 | `mismatch` | Jobs don't have the sheet's paper and inks | yes |
 | 422 | `too_many_slots` | The jobs take more slots than the sheet has | |
 | 422 | `no_run_length` | No run suits every job. Each has the `shortest_run` and `longest_run` that would suit it, unless none would | yes |
+| 422 | `no_slot_choice` | The plan lists an open job, and no choice of slots works | yes |
 | 409 | `over_limit` | A customer's new limit is below what an unprinted sheet will overrun | yes |
 | 409 | `stale_version` | The sheet has changed since that `version` | |
 | 409 | `fixed_token` | The token to be replaced or revoked is account 1's | |
@@ -113,8 +145,8 @@ and usable.
 
 ## What's proved, and what isn't
 
-**Proved,** of the functions that decide a plan (src/runs.stet and src/plans.stet), for any sheet
-and jobs that they're given:
+**Proved,** of the functions that decide a plan (src/runs.stet and src/plans.stet), for any sheet,
+jobs and slots that they're given. Every saved plan passes them, whoever chose its slots:
 - An accepted plan's run covers every order after spoilage, passes nobody's overrun limit, and is
   the shortest that does.
 - Its jobs have the sheet's paper and inks, fit in its slots, and aren't on another sheet.
@@ -126,12 +158,16 @@ and jobs that they're given:
 - A waiting job is offered a number of slots exactly when the plan with it added keeps those rules,
   and the offer has that plan's shortest run.
 
+**Proved,** of choosing slots and filling (src/choices.stet): an accepted plan has every listed job,
+with any slots that the planner gave. The search for the best slots is only tested, as below.
+
 **Proved,** of the refusals, for whatever rows the database returned:
-- Each of those four gets the status and code in the table above, and keeps its list of jobs. A
-  job's `shortest_run` and `longest_run` span just the runs that suit it. Writing the reply is only
-  tested.
+- Each of those four, and `no_slot_choice`, gets the status and code in the table above, and keeps its
+  list of jobs. A job's `shortest_run` and `longest_run` span just the runs that suit it. Writing the
+  reply is only tested.
 - A printed sheet comes before a stale version, that before an unknown job, and that before those
-  four. `unknown_job` names exactly the plan's jobs that weren't found.
+  four. For a preview, the first two of those are only tested.
+- `unknown_job` names exactly the plan's jobs that weren't found.
 - The check of a lower limit refuses exactly when one of the jobs that it's given would pass it, and
   names those. That it's made, and on the right jobs, is only tested.
 
@@ -168,10 +204,14 @@ statement reads or writes the right rows.
 
 **Only tested:** reading sheets and jobs from the database, the statements that save a plan, finding
 and paging the waiting jobs, refusing a job that's listed twice, recording a token's issuer, ending
-no token outside a chain, and the replies. The tests:
+no token outside a chain, and the replies. So are these: that chosen slots give the shortest run, when
+a plan gets `no_slot_choice` and which jobs it names, which jobs filling adds and that it keeps within
+`fill_to_run`, and that a preview shows what saving would. The tests:
+- Compare choosing, naming and filling with a search of every choice, for up to 5 jobs on 10 slots.
 - Compare the server with a plain model of the spec (src/model.tests), on generated orders of up to
   12 copies, sets of inks and hundredths of spoilage. After each plan, printing, discard,
-  cancellation or new limit, they compare the reply, the jobs, every sheet and its candidates.
+  cancellation or new limit, they compare the reply, the jobs, every sheet and its candidates. Plans
+  may have open jobs and filling, and each is previewed first.
 - Send two changes at once, which have to end as the model says they would one at a time
   (src/races.tests). The races for one job, between two sheets or between a plan and a cancellation,
   also run in other orders, under simulated faults and on two real servers.
@@ -180,6 +220,8 @@ no token outside a chain, and the replies. The tests:
 - Compare which tokens work with a plain model of the chains (src/tokens.tests), after generated
   requests and after two at once. Compare generated names with the rule above. On two real servers,
   issue tokens while their chain is ended, and send eight look-alike names at once.
+- Time the largest plans with open jobs and filling, and have 24 planners fill at once on two real
+  servers (test/filling.py, which needs psql).
 - Upgrade a database that has look-alike names, old tokens and one for account 1.
 - Send the largest requests, have 16 planners search 100,000 waiting jobs at once, and end a chain of
   100,000 tokens. The scripts for those last two need psql.
