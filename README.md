@@ -158,8 +158,12 @@ jobs and slots that they're given. Every saved plan passes them, whoever chose i
 - A waiting job is offered a number of slots exactly when the plan with it added keeps those rules,
   and the offer has that plan's shortest run.
 
-**Proved,** of choosing slots and filling (src/choices.stet): an accepted plan has every listed job,
-with any slots that the planner gave. The search for the best slots is only tested, as below.
+**Proved,** of choosing slots and filling (src/choices.stet), for any sheet and jobs:
+- An accepted plan has every listed job, with any slots that the planner gave.
+- Chosen slots keep the rules above, and no other choice for the open jobs gives a shorter run. No
+  open job has a slot that it could do without.
+- A plan is never refused if some choice keeps those rules. It gets `no_slot_choice` only if it has an
+  open job and no choice works, and `no_run_length` only if it has no open job.
 
 **Proved,** of the refusals, for whatever rows the database returned:
 - Each of those four, and `no_slot_choice`, gets the status and code in the table above, and keeps its
@@ -204,9 +208,9 @@ statement reads or writes the right rows.
 
 **Only tested:** reading sheets and jobs from the database, the statements that save a plan, finding
 and paging the waiting jobs, refusing a job that's listed twice, recording a token's issuer, ending
-no token outside a chain, and the replies. So are these: that chosen slots give the shortest run, when
-a plan gets `no_slot_choice` and which jobs it names, which jobs filling adds and that it keeps within
-`fill_to_run`, and that a preview shows what saving would. The tests:
+no token outside a chain, and the replies. So are these: which jobs `no_slot_choice` names, which jobs
+filling adds and that it keeps within `fill_to_run`, and that a preview shows what saving would. The
+tests:
 - Compare choosing, naming and filling with a search of every choice, for up to 5 jobs on 10 slots.
 - Compare the server with a plain model of the spec (src/model.tests), on generated orders of up to
   12 copies, sets of inks and hundredths of spoilage. After each plan, printing, discard,

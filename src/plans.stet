@@ -45,13 +45,13 @@ spec fn matches(job: Job, sheet: Sheet) -> Bool {
   job.setup.paper_id == sheet.setup.paper_id and job.setup.ink_ids == sheet.setup.ink_ids
 }
 
-spec fn may_share(sheet: Sheet, placements: [Placement]) -> Bool {
+pub spec fn may_share(sheet: Sheet, placements: [Placement]) -> Bool {
   placements.sum(placed => placed.slots) <= sheet.slots and every placed in placements {
     is_free_for(placed.job, sheet) and matches(placed.job, sheet)
   }
 }
 
-spec fn suits_all(run: Int, sheet: Sheet, placements: [Placement]) -> Bool {
+pub spec fn suits_all(run: Int, sheet: Sheet, placements: [Placement]) -> Bool {
   run >= 0 and every placed in placements {
     placed.job.quantity
       <= runs.yield_of(run, sheet.spoilage, placed.slots)
