@@ -164,6 +164,9 @@ jobs and slots that they're given. Every saved plan passes them, whoever chose i
   open job has a slot that it could do without.
 - A plan is never refused if some choice keeps those rules. It gets `no_slot_choice` only if it has an
   open job and no choice works, and `no_run_length` only if it has no open job.
+- Filling accepts a plan exactly when its listed jobs would be accepted alone, and otherwise gives
+  their refusal. It only adds jobs from the waiting ones that it's given, and if it adds any, the run
+  is at most `fill_to_run`.
 
 **Proved,** of the refusals, for whatever rows the database returned:
 - Each of those four, and `no_slot_choice`, gets the status and code in the table above, and keeps its
@@ -208,9 +211,9 @@ statement reads or writes the right rows.
 
 **Only tested:** reading sheets and jobs from the database, the statements that save a plan, finding
 and paging the waiting jobs, refusing a job that's listed twice, recording a token's issuer, ending
-no token outside a chain, and the replies. So are these: which jobs `no_slot_choice` names, which jobs
-filling adds and that it keeps within `fill_to_run`, and that a preview shows what saving would. The
-tests:
+no token outside a chain, and the replies. So are these: which jobs `no_slot_choice` names, that
+filling adds each job that it can, oldest first, and that a preview changes nothing and shows what
+saving would. The tests:
 - Compare choosing, naming and filling with a search of every choice, for up to 5 jobs on 10 slots.
 - Compare the server with a plain model of the spec (src/model.tests), on generated orders of up to
   12 copies, sets of inks and hundredths of spoilage. After each plan, printing, discard,

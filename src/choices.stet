@@ -3,7 +3,7 @@
 // At any one run, the best choice for an open job is the fewest slots that cover its order, since
 // more would only add to its overrun and take up room. So there's no need to search the choices.
 // The runs that work fall into stretches, over each of which those fewest slots stay the same.
-must only panic explicitly
+must not panic
 
 import ./plans { Job, Placement, Refusal, Sheet }
 import ./runs { RunLength, Slots, Window }
@@ -353,19 +353,41 @@ pub fn decide(sheet: Sheet, entries: [Entry]) -> Plan {
 
 // ## Filling
 
+spec fn is_waiting_for(job: Job, sheet: Sheet) -> Bool {
+  job.sheet_id is none and job.setup == sheet.setup
+}
+
 // The listed jobs, and then each waiting job that can join those before it within `longest_run`.
 fn with_added(sheet: Sheet, listed: [Entry], waiting: [Job], longest_run: Int) -> List<Entry> {
   claim listed.is_prefix_of(result)
+  claim every at in listed.size..result.size {
+    waiting.has(result[at].job) and is_waiting_for(result[at].job, sheet)
+  }
+
+  claim if result.size > listed.size {
+    any run: RunLength { run <= longest_run and can_run(result, run, sheet) }
+  }
 
   var entries = copy listed, stretches = stretches_for(sheet, listed)
   for job in waiting {
+    invariant listed.is_prefix_of(entries) and describe(stretches, entries, sheet)
+    invariant every at in listed.size..entries.size {
+      waiting.has(entries[at].job) and is_waiting_for(entries[at].job, sheet)
+    }
+
+    invariant if entries.size > listed.size {
+      any run: RunLength { run <= longest_run and can_run(entries, run, sheet) }
+    }
+
     if job.sheet_id is not none or job.setup != sheet.setup { continue }
 
     entry = Entry { job, slots: none }
+    proof one_more_job(stretches, entries, entry, sheet)
     joined = combine(stretches, entry.stretches(sheet), sheet)
     if joined.first() is some(stretch) and stretch.window.shortest <= longest_run {
       entries.push(entry)
       stretches = joined
+      prove can_run(entries, stretch.window.shortest, sheet)
     }
   }
 
@@ -376,12 +398,29 @@ fn with_added(sheet: Sheet, listed: [Entry], waiting: [Job], longest_run: Int) -
 pub fn fill(sheet: Sheet, listed: [Entry], waiting: [Job], longest_run: Int) -> Plan {
   require listed.size <= 1000
   claim if succeeds { keeps(result.placements, listed) }
+  claim if succeeds and result.placements.size > listed.size { result.run_length <= longest_run }
+  claim if succeeds {
+    every at in listed.size..result.placements.size { waiting.has(result.placements[at].job) }
+  }
 
-  // The listed jobs have to be accepted by themselves.
-  claim if succeeds { decide(sheet, listed) returned _ }
+  // The plan is accepted exactly when the listed jobs are, and otherwise gets their refusal.
+  claim succeeds == (decide(sheet, listed) returned _)
+  claim if fails refusal { decide(sheet, listed) failed refusal }
 
-  _ = decide(sheet, listed)
+  alone = decide(sheet, listed)
   entries = with_added(sheet, listed, waiting, longest_run)
-  if entries.size > 1000 { panic("a job is only added if there's a slot for it") }
+  if entries.size == listed.size { return alone }
+
+  prove every run: RunLength {
+    if can_run(entries, run, sheet) {
+      entries.size <= 1000 and any choice: List<Placement> {
+        works(choice, run, sheet, entries) and plans.may_share(sheet, choice)
+      }
+    }
+  } by {
+    spec choice = entries.map(entry => entry.placed_for(run, sheet))
+    prove works(choice, run, sheet, entries) and plans.may_share(sheet, choice)
+  }
+
   decide(sheet, entries)
 }
