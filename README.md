@@ -173,7 +173,7 @@ jobs and slots that they're given. Every saved plan passes them, whoever chose i
   list of jobs. A job's `shortest_run` and `longest_run` span just the runs that suit it. Writing the
   reply is only tested.
 - A printed sheet comes before a stale version, that before an unknown job, and that before those
-  four. For a preview, the first two of those are only tested.
+  four. A preview keeps that order too.
 - `unknown_job` names exactly the plan's jobs that weren't found.
 - The check of a lower limit refuses exactly when one of the jobs that it's given would pass it, and
   names those. That it's made, and on the right jobs, is only tested.

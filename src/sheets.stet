@@ -239,6 +239,10 @@ fn work_out(edit tx: Tx, sheet: plans.Sheet, shares: Shares, fill_to_run: FillTo
     fails error.Error(e) and e == refusals.of_plan(refusal, sheet)
   }
 
+  claim if succeeds {
+    if fill_to_run is none { choices.decide returned result } else { choices.fill returned result }
+  }
+
   listed = find_entries(edit tx, shares)
   {
     longest_run = fill_to_run else return choices.decide(sheet, listed)
@@ -298,6 +302,19 @@ fn preview_sheet(_: Planner, edit tx: Tx, new: NewSheet) -> Preview {
 }
 
 fn preview_plan(_: Planner, edit tx: Tx, id: Int, new: NewPlan) -> Preview {
+  // Its refusals come in the same order as those of `replan`.
+  claim before check_version(sheet, seen) {
+    sheet_rows.find_unprinted(_, id) returned sheet and seen == new.version
+  }
+
+  claim before work_out(_, _, shares, fill_to_run) {
+    check_version returned _ and shares == new.jobs and fill_to_run == new.fill_to_run
+  }
+
+  claim every sheet_rows.find_unprinted failed e { fails e }
+  claim every check_version failed e { fails e }
+  claim every work_out failed e { fails e }
+
   current = sheet_rows.find_unprinted(edit tx, id)
   check_version(current, new.version)
   sheet = plans.Sheet { ..current.sheet(), spoilage: new.spoilage_percent }
