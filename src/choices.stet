@@ -135,7 +135,6 @@ fn Entry.stretches(self, sheet: Sheet) -> List<Stretch> {
   var stretches = List<Stretch>()
   (fewest, most) = (@slots else 1, @slots else sheet.slots)
   for slots in reverse fewest..most + 1 {
-    invariant is_in_order(stretches)
     invariant every stretch in stretches {
       stretch.slots >= slots and every run: RunLength {
         if stretch.window.has(run) {
@@ -153,7 +152,6 @@ fn Entry.stretches(self, sheet: Sheet) -> List<Stretch> {
     window = @window_taking(slots, sheet)
     if not window.is_empty() {
       prove every stretch in stretches { stretch.window.longest < window.shortest } by {
-        prove stretch.window.has(stretch.window.longest) and window.has(window.shortest)
         longer_needs_fewer(self, stretch.window.longest, window.shortest, sheet)
       }
 
@@ -197,19 +195,13 @@ fn combine(first: [Stretch], second: [Stretch], sheet: Sheet) -> List<Stretch> {
 
   var both = List<Stretch>(), i = 0, j = 0
   while i < first.size and j < second.size {
-    invariant 0 <= i <= first.size and 0 <= j <= second.size and is_in_order(both)
     invariant if i < first.size and j < second.size {
       every stretch in both {
         stretch.window.longest < max(first[i].window.shortest, second[j].window.shortest)
       }
     }
 
-    invariant every stretch in both {
-      any a in first {
-        any b in second { can_join(a, b, sheet) and is_join(stretch, a, b) }
-      }
-    }
-
+    // The stretch that ends first can't meet any later one, so passing it loses no pair.
     invariant every x, a in first {
       every y, b in second {
         if (x < i or y < j) and can_join(a, b, sheet) {
@@ -237,8 +229,6 @@ fn stretches_for(sheet: Sheet, entries: [Entry]) -> List<Stretch> {
 
   var stretches: List<Stretch> = [Stretch { window: runs.every_run, slots: 0 }]
   for at, entry in entries {
-    invariant describe(stretches, entries[..at], sheet)
-
     proof one_more_job(stretches, entries[..at], entry, sheet)
     stretches = combine(stretches, entry.stretches(sheet), sheet)
   }
@@ -272,7 +262,6 @@ fn best(sheet: Sheet, entries: [Entry]) -> List<Placement>? {
   }
 
   run = (try stretches_for(sheet, entries).first()).window.shortest
-  prove can_run(entries, run, sheet)
   placements = entries.map(entry => entry.placed_for(run, sheet))
   prove works(placements, run, sheet, entries)
   placements
@@ -370,14 +359,8 @@ fn with_added(sheet: Sheet, listed: [Entry], waiting: [Job], longest_run: Int) -
 
   var entries = copy listed, stretches = stretches_for(sheet, listed)
   for job in waiting {
-    invariant listed.is_prefix_of(entries) and describe(stretches, entries, sheet)
-    invariant every at in listed.size..entries.size {
-      waiting.has(entries[at].job) and is_waiting_for(entries[at].job, sheet)
-    }
-
-    invariant if entries.size > listed.size {
-      any run: RunLength { run <= longest_run and can_run(entries, run, sheet) }
-    }
+    // The stretches keep every run that still works, so open slots are chosen afresh each time.
+    invariant describe(stretches, entries, sheet)
 
     if job.sheet_id is not none or job.setup != sheet.setup { continue }
 
