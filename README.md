@@ -169,7 +169,7 @@ jobs and slots that they're given. Every saved plan passes them, whoever chose i
   is at most `fill_to_run`.
 
 **Proved,** of the refusals, for whatever rows the database returned:
-- Each of those four, and `no_slot_choice`, gets the status and code in the table above, and keeps its
+- Each of a plan's four faults, and `no_slot_choice`, gets the table's status and code, and keeps its
   list of jobs. A job's `shortest_run` and `longest_run` span just the runs that suit it. Writing the
   reply is only tested.
 - A printed sheet comes before a stale version, that before an unknown job, and that before those
@@ -211,9 +211,9 @@ statement reads or writes the right rows.
 
 **Only tested:** reading sheets and jobs from the database, the statements that save a plan, finding
 and paging the waiting jobs, refusing a job that's listed twice, recording a token's issuer, ending
-no token outside a chain, and the replies. So are these: which jobs `no_slot_choice` names, that
-filling adds each job that it can, oldest first, and that a preview changes nothing and shows what
-saving would. The tests:
+no token outside a chain, and the replies. So are these: the order of the faults in a plan with
+open jobs, which jobs `no_slot_choice` names, that filling adds each job that it can, oldest first,
+and that a preview changes nothing and shows what saving would. The tests:
 - Compare choosing, naming and filling with a search of every choice, for up to 5 jobs on 10 slots.
 - Compare the server with a plain model of the spec (src/model.tests), on generated orders of up to
   12 copies, sets of inks and hundredths of spoilage. After each plan, printing, discard,
