@@ -1,7 +1,11 @@
 # Notes
 
 ## Open questions about the spec
-None.
+- What should happen to a correction that the job's sheet can't take? The ticket has the sheet keep
+  its run, and names no refusal. But a quantity above the job's copies would break rule 1, and one too
+  far below them rule 2. Today both get 409, so a planner still has to take such a job off first.
+- May a printed job's title be corrected? Rule 8 says that a printed job never changes, so today that
+  gets 409, as a new quantity does.
 
 ## Rules that must always hold
 1. Every order on a sheet is covered in full, after the expected spoilage.
@@ -27,6 +31,10 @@ None.
 13. Planners who fill at once get what they would one after another, and never `job_committed` for a
     job that they didn't list.
 14. A preview changes nothing, and shows exactly what saving at that moment would.
+15. A corrected order keeps its id, its place in line, and any sheet and slots. That sheet keeps its
+    run length and version. Every later plan, preview, fill and list of candidates uses the new
+    quantity.
+16. A correction changes no other job, and one that's refused changes nothing.
 
 ## Other rules
 - An overrun limit is in copies, for each order. A customer with a limit of 50 and two orders may get
@@ -42,8 +50,10 @@ None.
 - A request whose work has started when its token ends may still finish. It counts as coming first.
 - Any planner may change any unprinted sheet. Its paper, inks and number of slots are fixed.
 - A sheet may have no jobs. Its run length is then 0, and it can't be printed.
-- A job is whole on one sheet. To move it, take it off the first. To change an order, cancel it and
-  enter another.
+- A job is whole on one sheet. To move it, take it off the first. To change an order's customer,
+  paper or inks, cancel it and enter another.
+- A correction is refused for the first of these: an unknown job, a bad field, a printed sheet, and a
+  quantity that the sheet's run doesn't suit. One that changes nothing gets 200, even for a printed job.
 - A plan with several faults is refused for the first of these: a printed sheet, a stale version, a
   job that's listed twice, an unknown job, a committed job, a mismatch, too many slots, and last no
   run length or, if it lists an open job, no slot choice.
@@ -52,7 +62,8 @@ None.
 - Each candidate is judged by itself, and may lengthen the run. Two candidates may not suit each
   other, and being offered doesn't reserve a job.
 - A retry under an `Idempotency-Key` gets the first reply for a day, even if its sheet has since been
-  changed or discarded. A retry of an order that has been canceled gets 409 `already_done`.
+  changed or discarded. Once a job is canceled, a retry of its order or of a correction to it gets 409
+  `already_done`.
 - A preview ignores an `Idempotency-Key`. It's worked out afresh each time, and doesn't use the key up.
 - Customers, papers, inks and accounts are never deleted. Two customers may have the same name.
 - A quantity is 1 to 1,000,000,000, and an overrun limit 0 to 1,000,000,000. A sheet has 1 to 1,000
