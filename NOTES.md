@@ -52,7 +52,7 @@
 - A sheet may have no jobs. Its run length is then 0, and it can't be printed.
 - A job is whole on one sheet. To move it, take it off the first. To change an order's customer,
   paper or inks, cancel it and enter another.
-- A correction is refused for the first of these: an unknown job, a bad field, a printed sheet, and a
+- A correction is refused for the first of these: a bad field, an unknown job, a printed sheet, and a
   quantity that the sheet's run doesn't suit. One that changes nothing gets 200, even for a printed job.
 - A plan with several faults is refused for the first of these: a printed sheet, a stale version, a
   job that's listed twice, an unknown job, a committed job, a mismatch, too many slots, and last no

@@ -73,6 +73,17 @@ A null for `slots` or `fill_to_run` counts as leaving it out.
 A preview gives the refusal that saving would, or else 200 with the sheet that saving would show,
 without `id`, `version` and `is_printed`. It changes nothing and reserves nothing.
 
+## Correcting an order
+
+Sales staff can change a job's quantity and title. It keeps its id, its place among the oldest, and any
+sheet and slots. That sheet keeps its run length and its version, and shows the job's `overrun` against
+the new quantity. Its run may then be longer than it needs, until it's next planned.
+
+So a job on a sheet can only be given a quantity that the run still suits. With 500 copies planned and
+a limit of 50, that's 450 to 500. More gets `run_too_short`, and fewer gets `over_limit`. A planner then
+has to take the job off first, and it still keeps its id and its place. Any change to a printed job,
+even to its title, gets `sheet_printed`.
+
 ## Routes
 
 Each takes `Authorization: Bearer TOKEN`, apart from `GET /healthz`.
@@ -84,6 +95,7 @@ Each takes `Authorization: Bearer TOKEN`, apart from `GET /healthz`.
 | `POST /papers`, `POST /inks` | admin | `name` |
 | `POST /customers`, `PATCH /customers/:id` | sales | `name`, `overrun_limit` |
 | `POST /jobs` | sales | `customer_id`, `title`, `quantity`, `paper_id`, `ink_ids` |
+| `PATCH /jobs/:id` | sales | `quantity`, `title` or both. Neither may be null |
 | `DELETE /jobs/:id` | sales | Nothing. The job has to be waiting |
 | `POST /sheets` | planner | `paper_id`, `ink_ids`, `slots`, `spoilage_percent`, an optional `fill_to_run`, and `jobs`, each with `job_id` and optional `slots` |
 | `PUT /sheets/:id/plan` | planner | `version`, `spoilage_percent`, `jobs`, and an optional `fill_to_run`. Jobs that are left out go back to waiting |
@@ -112,7 +124,8 @@ A refusal has an `error` to read. These also have a `code`, and some list the `j
 | 422 | `too_many_slots` | The jobs take more slots than the sheet has | |
 | 422 | `no_run_length` | No run suits every job. Each has the `shortest_run` and `longest_run` that would suit it, unless none would | yes |
 | 422 | `no_slot_choice` | The plan lists an open job, and no choice of slots works | yes |
-| 409 | `over_limit` | A customer's new limit is below what an unprinted sheet will overrun | yes |
+| 409 | `over_limit` | A customer's new limit is below what an unprinted sheet will overrun, or a job's new quantity is too far below its copies | yes |
+| 409 | `run_too_short` | A job's new quantity is more than its sheet makes of it | yes |
 | 409 | `stale_version` | The sheet has changed since that `version` | |
 | 409 | `fixed_token` | The token to be replaced or revoked is account 1's | |
 | 409 | `own_issuer` | The token to be replaced is further up the caller's own chain | |

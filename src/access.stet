@@ -174,7 +174,7 @@ pub type Jobs {}
 
 Jobs is tables.Shared {
   name = "job"
-  fixed = ["customer_id", "quantity", "paper_id", "ink_ids"]
+  fixed = ["customer_id", "paper_id", "ink_ids"]
 }
 
 pub Jobs is row_ids.Table {
@@ -185,9 +185,15 @@ pub Jobs is row_ids.Table {
 pub fn jobs() -> sql.Rows<Jobs> { Jobs.rows().read_only() }
 pub fn jobs_to_place(_: Planner) -> sql.Writable<Jobs, sql.Everyone> { Jobs.rows() }
 
-// Sales staff can't reach a job that's on a sheet, or put one there.
+// These rows don't let sales staff reach a job that's on a sheet, or put one there.
 pub fn jobs_to_order(_: Sales) -> sql.Writable<Jobs, sql.Everyone> {
   Jobs.rows().restrict_to("sheet_id is null")
+}
+
+// A correction may be to a job on a sheet. Its statement is here, so that no sales route is given
+// rows with which it could move one.
+pub fn save_correction(_: Sales, edit tx: Tx, id: Int, title: Str, quantity: Int) {
+  tx.must_change("update {Jobs.rows()} set title = {title}, quantity = {quantity} where id = {id}")
 }
 
 pub type Sheets {}

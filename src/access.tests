@@ -33,6 +33,7 @@ fn set_up_team(name: Str) -> Customer {
   open = gang(planner, 4, []).int_at("id")
   _ = shop.regang(planner, open, 1, [(jobs[1], 1)], fill_to_run: 100, is_preview: true)
   _ = shop.regang(planner, open, 1, [(jobs[1], 1)], spoilage: 5, fill_to_run: 99)
+  _ = shop.correct(sales, jobs[1], 90)
   _ = planner.get("/sheets/{open}/candidates")
   _ = planner.delete("/sheets/{gang(planner, 4, [(jobs[2], 1)]).int_at("id")}?version=1")
 
@@ -45,12 +46,17 @@ fn set_up_team(name: Str) -> Customer {
       (sales, "GET /accounts"),
       (planner, "GET /accounts"),
     ],
+    never_changes: [
+      ([planner], "select id, title, quantity from job order by id"),
+      ([sales], "select id, sheet_id, slots from job where sheet_id is not null order by id"),
+      ([sales], "select * from sheet order by id"),
+    ],
   }
 }
 
 test "each route needs a token, and each role only makes its own changes" {
   set_time_limit(5m)
-  access_test.run(with_catalog, set_up_team, [:shared("/*")])
+  access_test.run(with_catalog, set_up_team, [:shared("/*")], read_rows: test_db.rows)
 }
 
 test "no request breaks a rule of the database, or gets a 500" (seed: request_search.Seed) {

@@ -67,8 +67,7 @@ fn planned_jobs(edit tx: Tx, customer_id: Int) -> List<PlannedJob> {
     """)
 }
 
-// Fails if one of these would pass this limit. Its run is already the shortest that covers its
-// sheet's orders, so only a planner can put that right.
+// Fails if one of these would pass this limit. Only a planner can change its sheet's run.
 fn check_limit(planned: [PlannedJob], limit: OverrunLimit) {
   spec too_many = planned.filter(
     job => runs.yield_of(job.run_length, job.spoilage_percent, job.slots) - job.quantity > limit

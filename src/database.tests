@@ -50,6 +50,18 @@ test "the database refuses a run that's short, or over a limit" {
   })
 }
 
+test "the database refuses a quantity that the run doesn't suit, and a printed job's correction" {
+  with_sheets(() => {
+    expect refusal_of("update job set quantity = 91 where id = 1").contains("run_suits_job")
+    expect refusal_of("update job set quantity = 79 where id = 1").contains("run_suits_job")
+    expect refusal_of("update job set quantity = 80 where id = 1") == "saved"
+    expect refusal_of("update job set quantity = 80 where id = 3")
+      .contains("printed_jobs_are_final")
+    expect refusal_of("update job set title = 'Tags' where id = 3")
+      .contains("printed_jobs_are_final")
+  })
+}
+
 test "the database refuses a job that doesn't match its sheet, or doesn't fit on it" {
   with_sheets(() => {
     expect refusal_of("update job set paper_id = 2 where id = 1").contains("job_matches_sheet")

@@ -10,12 +10,16 @@ import server/verbs { Verbs }
 import ./access { Employee, Jobs, Sales }
 import ./catalog { InkChoice }
 import ./fields { Name, Paging }
+import ./plans { Placement }
+import ./refusals
 import ./runs { Quantity }
+import ./sheet_rows { SheetRow }
 
 pub fn add_routes(edit router: http.Router<access.Token>) {
   router.read("GET /jobs", list_jobs)
   router.query("GET /jobs/:id", show_job)
   router.change("POST /jobs", add_job)
+  router.change("PATCH /jobs/:id", correct_job)
   router.change("DELETE /jobs/:id", cancel_job)
 }
 
@@ -45,9 +49,9 @@ fn list_jobs(_: Employee, filter: Filter, paging: Paging) -> Page<Job> {
   db.page<Job>(rows, "id", paging.page())
 }
 
-fn show_job(_: Employee, edit tx: Tx, id: Int) -> Job {
-  error.found(tx.find<Job>(access.jobs(), id))
-}
+fn find_job(edit tx: Tx, id: Int) -> Job { error.found(tx.find<Job>(access.jobs(), id)) }
+
+fn show_job(_: Employee, edit tx: Tx, id: Int) -> Job { find_job(edit tx, id) }
 
 data NewJob is Json {
   customer_id: Int,
@@ -69,8 +73,53 @@ fn add_job(sales: Sales, edit tx: Tx, new: NewJob) -> Created<Job> {
     """)))
 }
 
+// A field that's left out stays as it is.
+data Correction { title: Name?, quantity: Quantity? }
+Correction is Json { null_is_none = false }
+
+fn correct_job(sales: Sales, edit tx: Tx, id: Int, correction: Correction) -> Job {
+  job = find_job(edit tx, id)
+  corrected = Job {
+    ..job,
+    title: correction.title else job.title,
+    quantity: correction.quantity else job.quantity,
+  }
+
+  // Even a printed job can be left as it is.
+  if corrected == job { return job }
+
+  if job.sheet_id is some(sheet_id) {
+    sheet = sheet_rows.find_unprinted(edit tx, sheet_id)
+    check_quantity(sheet, sheet_rows.placement(edit tx, id), corrected.quantity)
+  }
+
+  access.save_correction(sales, edit tx, id, corrected.title, corrected.quantity)
+  find_job(edit tx, id)
+}
+
+// The sheet keeps its run and the job its slots, so those have to suit the new quantity.
+fn check_quantity(sheet: SheetRow, placed: Placement, quantity: Quantity) {
+  copies = runs.copies(sheet.run_length, sheet.spoilage_percent, placed.slots)
+  if quantity > copies {
+    fail refusals.naming(
+      error.conflict("Sheet {sheet.id} only makes {copies} copies.", code: "run_too_short"),
+      [placed.job.id],
+    )
+  }
+
+  if copies > quantity + placed.job.overrun_limit {
+    fail refusals.naming(
+      error.conflict(
+        "Sheet {sheet.id} makes {copies} copies, which would pass the overrun limit.",
+        code: "over_limit",
+      ),
+      [placed.job.id],
+    )
+  }
+}
+
 fn cancel_job(sales: Sales, edit tx: Tx, id: Int) {
-  if error.found(tx.find<Job>(access.jobs(), id)).sheet_id is some(sheet_id) {
+  if find_job(edit tx, id).sheet_id is some(sheet_id) {
     fail error.conflict("The job is on sheet {sheet_id}.", code: "job_committed")
   }
 

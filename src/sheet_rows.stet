@@ -3,6 +3,7 @@ import error
 import json { Json }
 import sql { Row }
 import server/db { Tx }
+import server/row
 import ./access
 import ./catalog { Setup }
 import ./plans { Job, Placement }
@@ -68,4 +69,13 @@ pub fn placements(edit tx: Tx, sheet_id: Int) -> List<Placement> {
     from {access.jobs()} join {access.customers()} on customer.id = job.customer_id
     where sheet_id = {sheet_id} order by job.id
     """)
+}
+
+// The job has to be on a sheet.
+pub fn placement(edit tx: Tx, job_id: Int) -> Placement {
+  row.required(tx.one<Placement>("""
+    select job.*, overrun_limit
+    from {access.jobs()} join {access.customers()} on customer.id = job.customer_id
+    where job.id = {job_id} and sheet_id is not null
+    """))
 }

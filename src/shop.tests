@@ -74,6 +74,10 @@ pub fn order(
   sales.post("/jobs", body.finish())
 }
 
+pub fn correct(sales: TestClient, job_id: Int, quantity: Int) -> Reply {
+  sales.patch("/jobs/{job_id}", json.object().put("quantity", quantity).finish())
+}
+
 pub data Shop { sales: TestClient, planner: TestClient }
 
 pub fn with_shop(scene: fn(Shop)) {
