@@ -2,7 +2,7 @@
 // after each one.
 import keys
 import server/scenarios
-import ./model { Model, Order, Plan, Request, Seen, Setup }
+import ./model { Correction, Model, Order, Plan, Request, Seen, Setup }
 import ./shop { Percent }
 
 with scenarios
@@ -62,6 +62,8 @@ type Action =
   | discard(Pick)
   | set_limit(Bool, Limit)
   | cancel(Pick)
+  | correct(Pick, Small?, is_renamed: Bool)
+  | correct_placed(Pick, Small)
 
 type Actions = List<Action> where it.size <= 16
 
@@ -93,6 +95,12 @@ fn pick_sheet(plain: Model, pick: Pick, versions_behind: Int = 0) -> Seen {
   Seen { id: gang.id, version: gang.version - versions_behind }
 }
 
+// One of the jobs that are on sheets, or if there are none, one that doesn't exist.
+fn pick_placed(plain: Model, pick: Pick) -> Int {
+  placed = plain.gangs.flat_map(gang => gang.plan.jobs.map(job => job.0))
+  if placed.is_empty() { 99 } else { placed[pick % placed.size] }
+}
+
 fn Action.request(self, orders: Orders, plain: Model) -> Request {
   match self {
     :plan(draft, like) => :plan(orders.get(like else draft.first.0).setup, draft.plan())
@@ -105,6 +113,11 @@ fn Action.request(self, orders: Orders, plain: Model) -> Request {
     :discard(pick) => :discard(pick_sheet(plain, pick))
     :set_limit(is_first, limit) => :set_limit(if is_first { 1 } else { 2 }, limit)
     :cancel(pick) => :cancel(pick + 1)
+    :correct(pick, quantity, is_renamed) => :correct(pick + 1, Correction {
+      quantity: quantity.map(each => Int(each)),
+      title: if is_renamed { "Tags" } else { none },
+    })
+    :correct_placed(pick, quantity) => :correct(pick_placed(plain, pick), Correction { quantity })
   }
 }
 

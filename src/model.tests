@@ -17,6 +17,8 @@ pub data Plan { jobs: List<(Int, Int?)>, percent: Percent = 0, fill_to_run: Int?
 // A sheet, and the version of it that a planner saw.
 pub data Seen { id: Int, version: Int }
 
+pub data Correction is Json { quantity: Int? = none, title: Text? = none }
+
 pub type Request =
   | plan(Setup, Plan)
   | replan(Seen, Plan)
@@ -24,6 +26,7 @@ pub type Request =
   | discard(Seen)
   | set_limit(customer: Int, limit: Int)
   | cancel(job_id: Int)
+  | correct(job_id: Int, Correction)
 
 data JobOnSheet is Json { job_id: Int, slots: Int, copies: Int, overrun: Int }
 
@@ -42,7 +45,7 @@ data Sheet is Json {
 // `named` has the jobs that a refusal lists, and `sheet` is the one that a change shows.
 pub data Answer { status: Int, code: Text = "", named: List<Int> = [], sheet: Sheet? = none }
 
-data Job is Json { id: Int, sheet_id: Int?, slots: Int? }
+data Job is Json { id: Int, title: Text, quantity: Int, sheet_id: Int?, slots: Int? }
 data Offer { sheet_id: Int, job_id: Int, slots: Int, run_length: Int }
 
 // What the reads show of the whole shop.
@@ -50,7 +53,7 @@ pub data View { limits: List<Int>, jobs: List<Job>, sheets: List<Sheet>, offers:
 
 // ## The model
 
-pub data Order { customer: Int, quantity: Int, setup: Setup = Setup {} }
+pub data Order { customer: Int, quantity: Int, setup: Setup = Setup {}, title: Text = "Cards" }
 
 // A plan in which every job has its slots.
 pub data Layout { jobs: List<(Int, Int)>, percent: Percent }
@@ -209,6 +212,30 @@ fn Model.set_limit(edit self, customer: Int, limit: Int) {
   @limits[customer - 1] = limit
 }
 
+// A printed job never changes, and any other on a sheet has to stay covered and within its limit.
+fn Model.correct(edit self, job_id: Int, correction: Correction) {
+  before = copy (@orders.get(job_id) else fail Answer { status: 404 })
+  var after = copy before
+  if correction.quantity is some(quantity) { after.quantity = quantity }
+  if correction.title is some(title) { after.title = title }
+  if after == before { return }
+
+  for gang in @gangs {
+    job = gang.plan.jobs.first_where(each => each.0 == job_id) else continue
+    if gang.is_printed { fail Answer { status: 409, code: "sheet_printed" } }
+    extra = @extra(job, gang.plan.percent, gang.run) + before.quantity - after.quantity
+    if extra < 0 {
+      fail Answer { status: 409, code: "run_too_short", named: [job_id] }
+    }
+
+    if extra > @limits[before.customer - 1] {
+      fail Answer { status: 409, code: "over_limit", named: [job_id] }
+    }
+  }
+
+  @orders[job_id] = after
+}
+
 fn Model.carry_out(edit self, request: Request, new_id: Int) -> Answer {
   match request {
     :plan(setup, plan) => {
@@ -243,6 +270,10 @@ fn Model.carry_out(edit self, request: Request, new_id: Int) -> Answer {
       if @place_of(job_id) is not none { fail Answer { status: 409, code: "job_committed" } }
       @orders.retain((id, _) => id != job_id)
       Answer { status: 204 }
+    }
+    :correct(job_id, correction) => {
+      @correct(job_id, correction)
+      Answer { status: 200 }
     }
   }
 }
@@ -288,7 +319,13 @@ pub fn Model.view(self) -> View {
     limits: @limits,
     jobs: @orders.keys().map(id => {
       place = @place_of(id)
-      Job { id, sheet_id: place.map(each => each.0), slots: place.map(each => each.1) }
+      Job {
+        id,
+        title: @orders[id].title,
+        quantity: @orders[id].quantity,
+        sheet_id: place.map(each => each.0),
+        slots: place.map(each => each.1),
+      }
     }),
     sheets: gangs.map(gang => @show(gang)),
     offers: gangs.filter(gang => not gang.is_printed).flat_map(gang => @offers(gang)),
@@ -323,6 +360,7 @@ pub fn send(staff: Shop, request: Request, is_preview: Bool = false) -> Reply {
     :set_limit(customer, limit) =>
       staff.sales.patch("/customers/{customer}", json.object().put("overrun_limit", limit).finish())
     :cancel(job_id) => staff.sales.delete("/jobs/{job_id}")
+    :correct(job_id, correction) => staff.sales.patch("/jobs/{job_id}", json.encode(correction))
   }
 }
 

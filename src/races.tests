@@ -3,7 +3,7 @@
 import keys
 import tasks
 import server/scenarios { Reply }
-import ./model { Model, Order, Plan, Request, Seen, Setup }
+import ./model { Correction, Model, Order, Plan, Request, Seen, Setup }
 import ./shop { Shop }
 
 with scenarios
@@ -24,6 +24,12 @@ fn fill_new() -> Request { :plan(Setup {}, Plan { jobs: [], fill_to_run: 12 }) }
 fn fill_first() -> Request {
   :replan(seen(1), Plan { jobs: [(1, none)], fill_to_run: 12 })
 }
+
+// Sheet 1 would then give job 1 two extra copies.
+fn reduce_placed() -> Request { :correct(1, Correction { quantity: 10 }) }
+
+// Sheet 1 would then give the waiting job one copy more than its limit allows.
+fn reduce_wanted() -> Request { :correct(wanted, Correction { quantity: 6 }) }
 
 // Each request comes from different people. They have idempotency keys, so they can try again.
 data Race { teams: [Shop; 2], requests: [Request; 2], before: Model }
@@ -99,6 +105,21 @@ test "when two planners fill at once, both are accepted and one gets the waiting
   })
 }
 
+test "a correction that races a plan or a lower limit is saved only if that isn't" {
+  set_time_limit(5m)
+  requests: [Request; 2] =
+    each([reduce_wanted(), add_to_first()], [reduce_placed(), :set_limit(1, 1)])
+  with_race(requests, race => race.expect_one_winner(simulate(only: [], () => race.run())))
+}
+
+test "a correction that races the printing or another correction ends as it would in turn" {
+  set_time_limit(5m)
+  other: Request = each(:print(seen(1)), :correct(1, Correction { title: "Tags" }))
+  with_race([reduce_placed(), other], race => {
+    race.expect_one_at_a_time(simulate(only: [], () => race.run()))
+  })
+}
+
 fn any_change() -> Request {
   each(
     add_to_first(),
@@ -114,6 +135,8 @@ fn any_change() -> Request {
     :set_limit(1, 1),
     :cancel(1),
     :cancel(wanted),
+    reduce_placed(),
+    reduce_wanted(),
   )
 }
 
