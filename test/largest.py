@@ -1,5 +1,5 @@
 #!/usr/bin/env python3
-"""Sends the largest sheet, orders and page of candidates that the limits allow."""
+"""Sends the largest sheet, orders, correction and page of candidates that the limits allow."""
 import time
 
 from service import ADMIN, call, hire, ok, server
@@ -46,6 +46,9 @@ with server():
     assert timed("replan", planner, "PUT", f"{path}/plan", plan)[1]["run_length"] == BILLION
     assert timed("limit", sales, "PATCH", "/customers/1", {"overrun_limit": 998})[0] == 409
     assert timed("limit", sales, "PATCH", "/customers/1", {"overrun_limit": 999})[0] == 200
+    last = f"/jobs/{jobs[-1]['job_id']}"
+    assert timed("correct", sales, "PATCH", last, {"quantity": BILLION - 1000})[0] == 409
+    assert timed("correct", sales, "PATCH", last, {"quantity": BILLION, "title": "ü" * 200})[0] == 200
     assert timed("discard", planner, "DELETE", f"{path}?version=2")[0] == 204
 
     ok(planner, "PUT", "/sheets/1/plan", plan)
