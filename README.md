@@ -177,6 +177,8 @@ jobs and slots that they're given. Every saved plan passes them, whoever chose i
   open job has a slot that it could do without.
 - A plan is never refused if some choice keeps those rules. It gets `no_slot_choice` only if it has an
   open job and no choice works, and `no_run_length` only if it has no open job.
+- A plan whose jobs all give their slots gets the very refusal that the rules above give it, naming
+  the same jobs. The routes that save or preview it fail with that refusal, with or without filling.
 - Filling accepts a plan exactly when its listed jobs would be accepted alone, and otherwise gives
   their refusal. It only adds jobs from the waiting ones that it's given, and if it adds any, the run
   is at most `fill_to_run`.

@@ -322,6 +322,15 @@ pub fn decide(sheet: Sheet, entries: [Entry]) -> Plan {
       and every choice: List<Placement>, run: Int { not works(choice, run, sheet, entries) }
   }
 
+  // The rules accept every plan that's returned. If the jobs all give their slots, a refusal is the
+  // very one that the rules give those slots.
+  claim if succeeds {
+    plans.run_length(sheet, result.placements) returned result.run_length
+  }
+
+  spec given = entries.map(entry => Placement { job: entry.job, slots: entry.slots else 1 })
+  claim if not has_open_job and fails refusal { plans.run_length(sheet, given) failed refusal }
+
   prove every choice: List<Placement>, run: Int {
     if works(choice, run, sheet, entries) { can_run(entries, run, sheet) }
   } by {
@@ -381,6 +390,10 @@ fn with_added(sheet: Sheet, listed: [Entry], waiting: [Job], longest_run: Int) -
 pub fn fill(sheet: Sheet, listed: [Entry], waiting: [Job], longest_run: Int) -> Plan {
   require listed.size <= 1000
   claim if succeeds { keeps(result.placements, listed) }
+  claim if succeeds {
+    plans.run_length(sheet, result.placements) returned result.run_length
+  }
+
   claim if succeeds and result.placements.size > listed.size { result.run_length <= longest_run }
   claim if succeeds {
     every at in listed.size..result.placements.size { waiting.has(result.placements[at].job) }

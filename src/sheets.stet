@@ -83,6 +83,9 @@ data NewSheet is Json {
 }
 
 fn add_sheet(planner: Planner, edit tx: Tx, new: NewSheet) -> Created<SheetView> {
+  claim before work_out(_, _, shares, _) { shares == new.jobs }
+  claim every work_out failed e { fails e }
+
   setup = catalog.find_setup(edit tx, new.paper_id, new.ink_ids)
   added = row.required(tx.execute_one<SheetRow>("""
     insert into {access.sheets_to_add(planner)} (paper_id, ink_ids, slots, spoilage_percent)
@@ -239,6 +242,19 @@ fn work_out(edit tx: Tx, sheet: plans.Sheet, shares: Shares, fill_to_run: FillTo
     fails error.Error(e) and e == refusals.of_plan(refusal, sheet)
   }
 
+  // Choosing and filling pass on the rules' own refusal, so it's the one in the reply.
+  claim every plans.run_length failed refusal {
+    fails error.Error(e) and e == refusals.of_plan(refusal, sheet)
+  }
+
+  claim if fails {
+    find_entries failed _ or find_unlisted failed _ or choices.decide failed _
+  }
+
+  claim if succeeds {
+    plans.run_length(sheet, result.placements) returned result.run_length
+  }
+
   claim if succeeds {
     if fill_to_run is none { choices.decide returned result } else { choices.fill returned result }
   }
@@ -296,6 +312,9 @@ fn preview(sheet: plans.Sheet, plan: Plan) -> Preview {
 }
 
 fn preview_sheet(_: Planner, edit tx: Tx, new: NewSheet) -> Preview {
+  claim before work_out(_, _, shares, _) { shares == new.jobs }
+  claim every work_out failed e { fails e }
+
   setup = catalog.find_setup(edit tx, new.paper_id, new.ink_ids)
   sheet = plans.Sheet { id: none, setup, slots: new.slots, spoilage: new.spoilage_percent }
   preview(sheet, work_out(edit tx, sheet, new.jobs, new.fill_to_run))
