@@ -193,6 +193,14 @@ jobs and slots that they're given. Every saved plan passes them, whoever chose i
 - The check of a lower limit refuses exactly when one of the jobs that it's given would pass it, and
   names those. That it's made, and on the right jobs, is only tested.
 
+**Proved,** of a correction (src/jobs.stet), for whatever rows the database returned:
+- It's only saved to the job that was asked for, with the fields that were sent and the rest as they
+  were found.
+- If the job is on a sheet, it's only saved if that sheet was found unprinted, and its run covers the
+  new quantity within the overrun limit.
+- The check of the quantity refuses exactly when the run doesn't do that, with `run_too_short` or
+  `over_limit`, and names the job. The route fails with that refusal.
+
 **Proved,** of every route, including any that's added later (src/main.stet and src/access.stet):
 - It asks for a token, unless it's `GET /healthz`. If it's for sales staff or for planners, no other
   role is let in. Finding a token's owner, and which role each route is for, are only tested.
@@ -228,12 +236,14 @@ statement reads or writes the right rows.
 and paging the waiting jobs, refusing a job that's listed twice, recording a token's issuer, ending
 no token outside a chain, and the replies. So are these: the order of the faults in a plan with
 open jobs, which jobs `no_slot_choice` names, that filling adds each job that it can, oldest first,
-and that a preview changes nothing and shows what saving would. The tests:
+and that a preview changes nothing and shows what saving would. So is the rest of a correction: that
+it's saved when it should be, keeps the job's id and place in line, changes no other job or sheet,
+and is used by every later plan. The tests:
 - Compare choosing, naming and filling with a search of every choice, for up to 5 jobs on 10 slots.
 - Compare the server with a plain model of the spec (src/model.tests), on generated orders of up to
   12 copies, sets of inks and hundredths of spoilage. After each plan, printing, discard,
-  cancellation or new limit, they compare the reply, the jobs, every sheet and its candidates. Plans
-  may have open jobs and filling, and each is previewed first.
+  correction, cancellation or new limit, they compare the reply, the jobs, every sheet and its
+  candidates. Plans may have open jobs and filling, and each is previewed first.
 - Send two changes at once, which have to end as the model says they would one at a time
   (src/races.tests). The races for one job, between two sheets or between a plan and a cancellation,
   also run in other orders, under simulated faults and on two real servers.
@@ -244,6 +254,7 @@ and that a preview changes nothing and shows what saving would. The tests:
   issue tokens while their chain is ended, and send eight look-alike names at once.
 - Time the largest plans with open jobs and filling, and have 24 planners fill at once on two real
   servers (test/filling.py, which needs psql).
+- Race corrections against planning, filling and printing on two real servers (test/correcting.py).
 - Upgrade a database that has look-alike names, old tokens and one for account 1.
 - Send the largest requests, have 16 planners search 100,000 waiting jobs at once, and end a chain of
   100,000 tokens. The scripts for those last two need psql.

@@ -11,7 +11,7 @@ import ./access { Employee, Jobs, Sales }
 import ./catalog { InkChoice }
 import ./fields { Name, Paging }
 import ./plans { Placement }
-import ./refusals
+import ./refusals { is_refusal }
 import ./runs { Quantity }
 import ./sheet_rows { SheetRow }
 
@@ -78,6 +78,33 @@ data Correction { title: Name?, quantity: Quantity? }
 Correction is Json { null_is_none = false }
 
 fn correct_job(sales: Sales, edit tx: Tx, id: Int, correction: Correction) -> Job {
+  claim before access.save_correction(_, _, saved_id, title, quantity) {
+    saved_id == id and any find_job(_, found_id) returned found {
+      found_id == id
+        and title == (correction.title else found.title)
+        and quantity == (correction.quantity else found.quantity)
+    }
+  }
+
+  // Nothing is saved that would alter a printed job, or leave an order short or over its limit.
+  claim before access.save_correction(_, _, _, _, quantity) {
+    every find_job returned found {
+      if found.sheet_id is some(sheet_id) {
+        any sheet_rows.find_unprinted(_, found_id) returned sheet {
+          found_id == sheet_id and any sheet_rows.placement(_, job_id) returned placed {
+            job_id == id and runs.suits(sheet.run_length, sheet.spoilage_percent, runs.Demand {
+              ..placed.demand(),
+              quantity,
+            })
+          }
+        }
+      }
+    }
+  }
+
+  claim every sheet_rows.find_unprinted failed e { fails e }
+  claim every check_quantity failed e { fails e }
+
   job = find_job(edit tx, id)
   corrected = Job {
     ..job,
@@ -99,6 +126,13 @@ fn correct_job(sales: Sales, edit tx: Tx, id: Int, correction: Correction) -> Jo
 
 // The sheet keeps its run and the job its slots, so those have to suit the new quantity.
 fn check_quantity(sheet: SheetRow, placed: Placement, quantity: Quantity) {
+  spec made = runs.yield_of(sheet.run_length, sheet.spoilage_percent, placed.slots)
+  claim succeeds == (quantity <= made <= quantity + placed.job.overrun_limit)
+  claim if fails error.Error(e) {
+    is_refusal(e, 409, if made < quantity { "run_too_short" } else { "over_limit" })
+      and refusals.names(e, [placed.job.id])
+  }
+
   copies = runs.copies(sheet.run_length, sheet.spoilage_percent, placed.slots)
   if quantity > copies {
     fail refusals.naming(

@@ -37,8 +37,11 @@ claim before sheets.save_plan(_, _, sheet, plan) inside db.change {
   }
 }
 
-// Unless it has added one, no transaction changes a sheet or its jobs until it has found a sheet
-// unprinted, and has checked that sheet's version.
+// A correction is only saved by the route that checks it against the job's sheet.
+claim never uses access.save_correction except [jobs.correct_job]
+
+// Unless it has added one, no transaction changes a sheet or places a job until it has found a
+// sheet unprinted, and has checked that sheet's version.
 claim never uses access.sheets_to_add except [sheets.add_sheet]
 
 claim before access.sheets_to_change(_) inside db.change {
