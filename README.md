@@ -158,67 +158,69 @@ and usable.
 
 ## What's proved, and what isn't
 
-**Proved,** of the functions that decide a plan (src/runs.stet and src/plans.stet), for any sheet,
-jobs and slots that they're given. Every saved plan passes them, whoever chose its slots:
+The proofs are about the code that decides, for whatever sheet and jobs it's given. Three things
+around that code are only tested, for every rule below:
+- That the SQL reads and writes the right rows.
+- That a route passes on the sheet's slots, the spoilage and the `fill_to_run` that were asked for.
+- That the reply shows what was decided.
+
+**Proved,** of every plan, whoever chose its slots (src/runs.stet and src/plans.stet):
 - An accepted plan's run covers every order after spoilage, passes nobody's overrun limit, and is
   the shortest that does.
 - Its jobs have the sheet's paper and inks, fit in its slots, and aren't on another sheet.
 - A plan that can keep those rules is never refused.
-- A refusal for the run length names at least one job. It names exactly those that no run suits, and
-  those that can't share a run with some other job that one does suit.
-- A plan is refused for the first that it has of these: a job on another sheet, a mismatch, too many
-  slots, no run length. The first two name every job with that fault, and no other.
-- A waiting job is offered a number of slots exactly when the plan with it added keeps those rules,
-  and the offer has that plan's shortest run.
+- A plan with no open job is refused for the first that it has of four faults: `job_committed`,
+  `mismatch`, `too_many_slots`, `no_run_length`. The first two name every job with that fault, and no
+  other.
+- `no_run_length` names at least one job. It names each job that no run suits even alone. Of the rest,
+  it names each that can't share a run with one of the others.
 
-**Proved,** of choosing slots and filling (src/choices.stet), for any sheet and jobs:
+**Proved,** of candidates (src/plans.stet and src/candidates.stet):
+- A waiting job's `options` are exactly the numbers of slots with which it could be added under those
+  rules, each with the shortest run. That every job with an option gets listed is only tested.
+- One request asks for waiting jobs at most once, and tries at most 2,000.
+
+**Proved,** of choosing slots and filling (src/choices.stet):
 - An accepted plan has every listed job, with any slots that the planner gave.
-- Chosen slots keep the rules above, and no other choice for the open jobs gives a shorter run. No
-  open job has a slot that it could do without.
+- No other choice for the open jobs gives a shorter run, and no open job has a slot that it could do
+  without. For a plan with `fill_to_run`, these two are only tested.
 - A plan is never refused if some choice keeps those rules. It gets `no_slot_choice` only if it has an
   open job and no choice works, and `no_run_length` only if it has no open job.
-- A plan whose jobs all give their slots gets the very refusal that the rules above give it, naming
-  the same jobs. The routes that save or preview it fail with that refusal, with or without filling.
+- A plan with no open job gets just the refusal described above, naming the same jobs, whether it's
+  saved or previewed, and with or without filling.
 - Filling accepts a plan exactly when its listed jobs would be accepted alone, and otherwise gives
   their refusal. It only adds jobs from the waiting ones that it's given, and if it adds any, the run
   is at most `fill_to_run`.
 
-**Proved,** of the refusals, for whatever rows the database returned:
-- Each of a plan's four faults, and `no_slot_choice`, gets the table's status and code, and keeps its
-  list of jobs. A job's `shortest_run` and `longest_run` span just the runs that suit it. Writing the
-  reply is only tested.
-- A printed sheet comes before a stale version, that before an unknown job, and that before those
-  four. A preview keeps that order too.
+**Proved,** of the refusals:
+- The four faults above, and `no_slot_choice`, each get the status and code in the table of refusals,
+  and keep their list of jobs.
+- A named job's `shortest_run` and `longest_run` span just the runs that suit it.
+- Saving and previewing both report `sheet_printed` first, then `stale_version`, then `unknown_job`,
+  and only then one of those faults.
 - `unknown_job` names exactly the plan's jobs that weren't found.
-- The check of a lower limit refuses exactly when one of the jobs that it's given would pass it, and
-  names those. That it's made, and on the right jobs, is only tested.
+- The check of a customer's lower limit refuses exactly when a planned job would pass it, and names
+  those jobs. That the route makes this check, and on the right jobs, is only tested.
 
-**Proved,** of a correction (src/jobs.stet), for whatever rows the database returned:
-- It's only saved to the job that was asked for, with the fields that were sent and the rest as they
-  were found.
-- If the job is on a sheet, it's only saved if that sheet was found unprinted, and its run covers the
-  new quantity within the overrun limit.
-- The check of the quantity refuses exactly when the run doesn't do that, with `run_too_short` or
-  `over_limit`, and names the job. The route fails with that refusal.
+**Proved,** of a correction (src/jobs.stet):
+- It's only saved to the job that was asked for. A quantity or a title that was left out stays as it
+  was.
+- If the job is on a sheet, it's only saved if that sheet is unprinted, and its run covers the new
+  quantity within the overrun limit.
+- The check of the quantity refuses exactly when the run doesn't suit it. The caller then gets
+  `run_too_short` or `over_limit`, naming the job.
 
 **Proved,** of every route, including any that's added later (src/main.stet and src/access.stet):
 - It asks for a token, unless it's `GET /healthz`. If it's for sales staff or for planners, no other
-  role is let in. Finding a token's owner, and which role each route is for, are only tested.
-- It isn't given the accounts, papers, inks, customers, jobs or sheets until its token has passed a
-  second check. That this comes after the whole request has arrived, and refuses a token that has
-  ended, is only tested.
+  role is let in. Finding a token's owner, which role each route is for, and keeping other roles out
+  of the admins' routes are only tested.
+- It can't reach the shop's data until its token has been checked a second time. That this check comes
+  after the whole request has arrived, and refuses a token that has ended, is only tested.
 - It only saves a plan that was accepted in the same transaction, with the run that was worked out.
-- Unless it has just added a sheet, it changes no sheet and places no job until it has found a sheet
-  unprinted, and has checked its version. Today's routes are proved to check it against the
-  request's.
-- Unless it has just added a sheet, it only saves a plan for a sheet that it has found unprinted, and
-  whose next version it has started.
-
-**Proved,** of a request for candidates: it asks for waiting jobs at most once, and tries at most
-2,000.
-
-Those proofs see which functions are called, and not what their SQL does. So they don't show that a
-statement reads or writes the right rows.
+- Unless it adds a sheet, it checks that a sheet is unprinted, and checks its version, before it
+  changes any sheet or moves any job. Today's routes check against the `version` that was sent.
+- A new plan for an existing sheet is only saved if that same sheet is unprinted, and has been given a
+  new version. That printing and discarding act on the sheet that they checked is only tested.
 
 **Checked by the database at each commit,** whoever writes, and tested with writes that break it:
 - A job starts out waiting. It's on at most one sheet, whose paper and inks it has, and isn't moved
@@ -232,13 +234,16 @@ statement reads or writes the right rows.
 - No paper's name matches another paper's, nor an ink's another ink's, apart from rows that are marked
   as old look-alikes. Only the upgrade marks any.
 
-**Only tested:** reading sheets and jobs from the database, the statements that save a plan, finding
-and paging the waiting jobs, refusing a job that's listed twice, recording a token's issuer, ending
-no token outside a chain, and the replies. So are these: the order of the faults in a plan with
-open jobs, which jobs `no_slot_choice` names, that filling adds each job that it can, oldest first,
-and that a preview changes nothing and shows what saving would. So is the rest of a correction: that
-it's saved when it should be, keeps the job's id and place in line, changes no other job or sheet,
-and is used by every later plan. The tests:
+**Also only tested:**
+- Plans: refusing a job that's listed twice, the order of the faults if there are open jobs, and which
+  jobs `no_slot_choice` names.
+- Filling adds each job that it can, oldest first.
+- A preview changes nothing, and shows what saving would.
+- A correction is saved when it should be, keeps the job's id and place in line, changes no other job
+  or sheet, and is used by every later plan.
+- Tokens: recording who issued each, and ending none outside a chain.
+
+**The tests:**
 - Compare choosing, naming and filling with a search of every choice, for up to 5 jobs on 10 slots.
 - Compare the server with a plain model of the spec (src/model.tests), on generated orders of up to
   12 copies, sets of inks and hundredths of spoilage. After each plan, printing, discard,
