@@ -37,3 +37,50 @@ Each was seen, and follows from README.md or NOTES.md, but could hurt a user. Th
    as a planner only holds for the admin's own token.
 6. **A printed job's mistyped title can never be corrected.** It gets 409 `sheet_printed`. This is the
    second open question in NOTES.md.
+
+## 2027-01-07, of 3f50b65: no bug found
+
+The code is the same as above. Read all of it, and tried the built server where that review didn't:
+- **Upgrades.** Filled databases with real builds of 632db09 and 94d7aa0, and started this one on them.
+  Rows, accounts' tokens, cursors and keyed replies all carried over, account 1's stored token ended,
+  and the old builds then refused to start. Eight servers also started at once on an empty database,
+  and twelve first starts were killed, most of them while making the tables. Each came up whole.
+- **A backup.** After `pg_dump` and `pg_restore`, the lists were the same, a chain of tokens still
+  ended together, and the database still refused a change to a printed sheet.
+- **A failing database.** Dropped its reply to about 100 commits. Under a key, each order, fill, replan,
+  correction, printing, discard and cancellation happened once. Without one, the order got a 503 that
+  says it may have been saved. An outage and a stall got 503, and the server recovered by itself.
+- **A distant database,** up to 30 ms away. Up to 48 planners filled at once on two servers, and each
+  got the jobs that they would have in turn. At 10 ms, fills against a steady stream of orders,
+  corrections or new limits never failed, though with 8 planners going nonstop one took 9 seconds.
+- **Keys.** One key across accounts, routes, bodies and a replaced token, and on a reply of 1,000 jobs.
+  Twenty callers hung up during a large fill and retried on another server, and each made one sheet.
+- **Input.** 25 ways to write a spoilage, odd bodies for `PATCH /customers/:id`, other content types,
+  a cursor whose job was canceled, and README.md's example as it's written.
+- **Size.** 800,000 printed jobs on 100,000 sheets, and a new limit for a customer with 60,000 jobs on
+  unprinted sheets. No request took a second.
+
+### For the owner to decide
+These are in addition to the six above. Each was seen, and none breaks a rule in README.md or NOTES.md,
+but could hurt a user. The worst is first.
+
+7. **An admin from before the upgrade can come back after being dismissed.** On 94d7aa0, an admin made a
+   second admin and kept its token. After the upgrade, revoking the first left the second working, and
+   it gave the first a new token. README.md says that old tokens aren't in a chain, but its steps for
+   upgrading don't say to replace them.
+8. **A customer can get more than their limit if fewer sheets spoil.** An order for 1,000 with a limit of
+   0, on 2 slots at 5% spoilage, gets a run of 527 and shows an `overrun` of 0. If none spoil, that's
+   1,054 copies. Nothing in the reply says so.
+9. **Printing can't be undone.** If the wrong sheet is marked, or the run is ruined, discarding it gets
+   409 `sheet_printed`, and canceling its job gets 409 `job_committed`. The order has to be entered
+   again, at the back of the line, and the first still shows as printed.
+10. **One stock can still be entered twice, and that's permanent.** Beside "Silk 350", the same name with
+    a narrow no-break space (U+202F), or ending in a zero-width space (U+200B), gets 201. Either can come
+    from pasted text. Jobs on two such papers get 422 `mismatch`, and no route renames or removes a paper.
+11. **A retry can report a sheet that's gone.** Save a sheet under a key, discard it, and retry. The reply
+    is 201 with the job on that sheet, though the job is waiting. A canceled order's retry gets 409.
+12. **`fill_to_run` doesn't limit the listed jobs.** With it at 100, a listed job for 1,000 on 1 slot at
+    5% spoilage is accepted with a run of 1,053, and no warning.
+13. **Two faults don't show at startup or in `/healthz`.** It answers 200 while the database is down and
+    other requests get 503. An ADMIN_TOKEN that ends in a line feed, as one read from a file may, is
+    accepted at startup, and the token then gets 401.
