@@ -1,11 +1,7 @@
 # Notes
 
 ## Open questions about the spec
-- What should happen to a correction that the job's sheet can't take? The ticket has the sheet keep
-  its run, and names no refusal. But a quantity above the job's copies would break rule 1, and one too
-  far below them rule 2. Today both get 409, so a planner still has to take such a job off first.
-- May a printed job's title be corrected? Rule 8 says that a printed job never changes, so today that
-  gets 409, as a new quantity does.
+None.
 
 ## Rules that must always hold
 1. Every order on a sheet is covered in full, after the expected spoilage.
@@ -45,13 +41,16 @@
   that a planner can replan them first.
 - Inks match only if they're the same set, in any order. A job with fewer inks than the sheet
   doesn't match.
-- An admin keeps the accounts, papers and inks, and can't act as sales staff or as a planner. The
-  token in ADMIN_TOKEN has at least 16 bytes, and ends only when that setting is changed.
+- An admin keeps the accounts, papers and inks. An admin's own token can't act as sales staff or as a
+  planner, though an admin can issue a token for such an account and use that.
+- The token in ADMIN_TOKEN has at least 16 bytes, and ends only when that setting is changed.
 - A request whose work has started when its token ends may still finish. It counts as coming first.
 - Any planner may change any unprinted sheet. Its paper, inks and number of slots are fixed.
 - A sheet may have no jobs. Its run length is then 0, and it can't be printed.
 - A job is whole on one sheet. To move it, take it off the first. To change an order's customer,
   paper or inks, cancel it and enter another.
+- A correction to a quantity that the sheet's run doesn't suit gets 409, so a planner has to take the
+  job off first. A printed job's new title gets 409, as a new quantity does.
 - A correction is refused for the first of these: a bad field, an unknown job, a printed sheet, and a
   quantity that the sheet's run doesn't suit. One that changes nothing gets 200, even for a printed job.
 - A plan with several faults is refused for the first of these: a printed sheet, a stale version, a
