@@ -8,7 +8,7 @@ import server/test_db
 import ./database
 import ./main
 
-const admin_token: Str = "the admin's token for tests"
+pub const admin_token: Str = "the admin's token for tests"
 
 // The test database accepts any client, so its password is empty.
 pub fn secrets() -> FakeKeys {
