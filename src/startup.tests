@@ -2,6 +2,8 @@
 import keys
 import shlex
 import server/scenarios { kill, start }
+import server/test_db
+import ./main
 import ./shop { with_token, works }
 
 with scenarios
@@ -31,5 +33,32 @@ test "a line feed or a space around ADMIN_TOKEN stops the start, and signs nobod
 
     start(["ADMIN_TOKEN=correct horse battery staple"])
     expect works(with_token("admin", "correct horse battery staple"))
+  })
+}
+
+// Every character up to the no-break space but NUL, which no variable can hold, and a few beyond.
+fn odd_characters() -> List<Char> {
+  List.filled_by(0xa0, at => Char.of(u32(at + 1)) else panic("It's below the surrogates."))
+    + "é\u{2028}\u{3000}\u{feff}😀".char_list()
+}
+
+test "the server starts with just the values that work as a token, and leaves the database alone otherwise" {
+  set_time_limit(120s)
+  (before, after) =
+    each(("", "0123456789abcdef"), ("01234567", "89abcdef"), ("0123456789abcdef", ""))
+  is_at_an_end = before.is_empty() or after.is_empty()
+  unusable = odd_characters()
+    .filter(c => c is '\u{1}'..='\u{1f}' | '\u{7f}'..='\u{9f}' or (c == ' ' and is_at_an_end))
+
+  test_db.run(main.main, [], autostart: false, () => {
+    for c in unusable { _ = refusal_of("{before}{c}{after}") }
+    expect test_db.rows("select tablename from pg_tables where schemaname = 'public'").is_empty()
+
+    // One value has all of the others in the middle.
+    usable = odd_characters().filter(c => not unusable.has(c)).map(c => "{c}")
+    for part in if is_at_an_end { usable } else { [usable.join("")] } {
+      start(["ADMIN_TOKEN={before}{part}{after}"])
+      expect works(with_token("admin", "{before}{part}{after}"))
+    }
   })
 }
