@@ -1,7 +1,9 @@
 # Notes
 
 ## Open questions about the spec
-None.
+- Does anyone give ADMIN_TOKEN as a file in /run/secrets, or in the folder that STET_KEYS names? That
+  was never documented, but it worked. Stet doesn't let a program see the characters of such a key, so
+  to check them, the service now only reads the environment variable.
 
 ## Rules that must always hold
 1. Every order on a sheet is covered in full, after the expected spoilage.
@@ -43,7 +45,6 @@ None.
   doesn't match.
 - An admin keeps the accounts, papers and inks. An admin's own token can't act as sales staff or as a
   planner, though an admin can issue a token for such an account and use that.
-- The token in ADMIN_TOKEN has at least 16 bytes, and ends only when that setting is changed.
 - A request whose work has started when its token ends may still finish. It counts as coming first.
 - Any planner may change any unprinted sheet. Its paper, inks and number of slots are fixed.
 - A sheet may have no jobs. Its run length is then 0, and it can't be printed.

@@ -15,6 +15,10 @@ chains of tokens as you upgrade, since it wouldn't record them. It won't start a
     export ADMIN_TOKEN=$(openssl rand -hex 16)
     out/main    # listens on 127.0.0.1:8080, unless HOST or PORT is set
 
+ADMIN_TOKEN is an environment variable, with 16 to 2,048 bytes of UTF-8. It can't begin or end with a
+space, or have a control character such as a line feed or a tab, since no request could send it. Given
+any other value, the service says why and exits with 2, before it touches the database.
+
 With the same ADMIN_TOKEN, on an empty database:
 
 ```sh

@@ -5,6 +5,9 @@ limits src/main.stet
   may listen on ($HOST or 127.0.0.1):($PORT or 8080)
   may connect to $DATABASE_URL
 
+  // One file sees the text of ADMIN_TOKEN.
+  only src/admin_token may use settings.Secret.expose
+
   // One file says which rows a statement can reach.
   only src/access may use server/tables
   nobody may use db.unchecked

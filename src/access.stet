@@ -3,7 +3,6 @@
 
 import error
 import json { Json }
-import keys
 import sql { Row }
 import server/auth
 import server/db { Tx }
@@ -11,6 +10,7 @@ import server/http { SignedIn, Staff }
 import server/row_ids { Id }
 import server/tables
 import server/verbs
+import ./admin_token { AdminToken }
 
 // ## Callers
 
@@ -28,22 +28,14 @@ pub const admin_id = 1
 data TokenOwner is Row { id: Int, role: Role }
 
 // The first admin's token is a setting. Every other is stored, as its hash.
-pub fn sign_in(request: http.SignInRequest, admin_token: keys.Key) -> auth.SignIn<Token> {
-  proof = auth.verify_key("ADMIN_TOKEN", request.bearer(), admin_token) catch e {
-    return auth.key_unavailable(e)
-  }
-
-  if proof is not none {
-    return auth.by_proof_lookup_with_id(
-      proof,
-      _ => :found(Token { account_id: admin_id, hash: none }, Int(Role.admin)),
-      token => "{token.account_id}",
-    )
-  }
-
+pub fn sign_in(request: http.SignInRequest, root: AdminToken) -> auth.SignIn<Token> {
   auth.by_hash_with_id(
     request.bearer(),
     hash => {
+      if root.has_hash(hash) {
+        return :found(Token { account_id: admin_id, hash: none }, Int(Role.admin))
+      }
+
       owner = Accounts.whole().find_by_token<TokenOwner>("token_hash", hash) else return :unknown
       :found(Token { account_id: owner.id, hash }, Int(owner.role))
     },

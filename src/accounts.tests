@@ -1,10 +1,7 @@
 import keys
 import tasks
-import server/db { Schema }
 import server/scenarios { TestClient, anonymous, fill_in_path, served_routes, wait }
 import server/test_db
-import ./database
-import ./main
 import ./shop { admin, hire, with_server, with_token, works }
 
 with scenarios
@@ -255,7 +252,7 @@ test "an upgrade ends a token that was issued for account 1, and puts the rest u
     insert into account (name, role) values ('a', 'admin'), ('p', 'planner');
     update account set token_hash = sha256(repeat(id::text, 64)::bytea)
     """
-  test_db.run(main.main, database.Migrations.steps[..20], inserts: [rows], () => {
+  shop.with_upgrade(20, rows, () => {
     (spare, a, p) = (old_token(1), old_token(2), old_token(3))
     expect works(admin()) and works(a) and works(p)
     expect not works(spare)

@@ -1,11 +1,7 @@
 import json
 import keys
 import tasks
-import server/db { Schema }
 import server/scenarios { TestClient }
-import server/test_db
-import ./database
-import ./main
 import ./shop { admin, hire, with_server }
 
 with scenarios
@@ -75,7 +71,7 @@ test "look-alikes from before an upgrade stay separate and usable" {
       values (1, 'Cards', 100, 1, array[1, 2]), (1, 'Tags', 100, 2, array[1, 2]);
     insert into sheet (paper_id, ink_ids, slots, spoilage_percent) values (2, array[1, 2], 2, 0)
     """
-  test_db.run(main.main, database.Migrations.steps[..20], inserts: [rows], () => {
+  shop.with_upgrade(20, rows, () => {
     for name in ["SILK", "Silk", "silk", "kraft"] { expect not adds(admin(), "/papers", name) }
     for name in ["red", "RED", "gold"] { expect not adds(admin(), "/inks", name) }
     expect listed("/papers") == ["Silk", "silk", "Kraft"]

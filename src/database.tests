@@ -4,7 +4,6 @@ import sql
 import server/db { Db }
 import server/scenarios
 import server/test_db
-import ./main
 import ./shop { gang, with_shop }
 
 with scenarios
@@ -171,7 +170,7 @@ test "a short run that the first release let be printed doesn't stop an upgrade"
     insert into job (customer_id, title, quantity, paper_id, ink_ids, sheet_id, slots)
       values (1, 'Cards', 100, 1, array[1], 1, 1)
     """
-  test_db.run(main.main, Migrations.steps[..15], inserts: [rows], () => {
+  shop.with_upgrade(15, rows, () => {
     expect shop.admin().get("/sheets/1").int_at("jobs.0.overrun") == -99
     expect refusal_of("update sheet set run_length = 100").contains("printed_sheet_is_final")
   })

@@ -3,7 +3,6 @@
 // who may do what. NOTES.md lists the rules that must always hold.
 
 import cores
-import keys
 import settings
 import system
 import server/config
@@ -12,6 +11,7 @@ import server/http
 import server/tables
 import ./access { Role }
 import ./accounts
+import ./admin_token
 import ./candidates
 import ./catalog
 import ./customers
@@ -81,10 +81,7 @@ pub fn main() {
   system.private_file_modes()  // so that this machine's other users can't read what it saves
   host = settings.host("HOST") else "127.0.0.1"
   port = settings.port("PORT") else 8080
-  admin_token = Keys.get("ADMIN_TOKEN") else fail config.invalid("ADMIN_TOKEN", "it isn't set")
-  if not keys.has_min_size(admin_token, 16) {
-    fail config.invalid("ADMIN_TOKEN", "it's under 16 bytes, so it could be guessed")
-  }
+  root = admin_token.from_settings()
 
   // The largest body is a plan with a job in each of 1,000 slots.
   http_config = http.Config { max_body: 262_144, staff_role: Int(Role.admin) }
@@ -104,7 +101,7 @@ pub fn main() {
         host,
         port,
         http_config,
-        request => access.sign_in(request, admin_token),
+        request => access.sign_in(request, root),
         refusals.respond,
         add_routes,
       )

@@ -1,6 +1,7 @@
 // Which values of ADMIN_TOKEN the server starts with.
 import keys
 import shlex
+import system
 import server/scenarios { kill, start }
 import server/test_db
 import ./main
@@ -19,6 +20,16 @@ fn refusal_of(value: Str) -> Text {
   message
 }
 
+// Starts the server, and returns whether the value works as a token.
+fn is_usable(value: Str) -> Bool {
+  start(["ADMIN_TOKEN={value}"])
+  expect scenarios.becomes_true(
+    10s,
+    () => scenarios.anonymous().get("/healthz").end is :status(200),
+  )
+  works(with_token("admin", value))
+}
+
 test "a line feed or a space around ADMIN_TOKEN stops the start, and signs nobody out" {
   x = shop.admin_token
   shop.with_server(() => {
@@ -31,8 +42,7 @@ test "a line feed or a space around ADMIN_TOKEN stops the start, and signs nobod
     start([])
     expect works(pat)
 
-    start(["ADMIN_TOKEN=correct horse battery staple"])
-    expect works(with_token("admin", "correct horse battery staple"))
+    expect is_usable("correct horse battery staple")
   })
 }
 
@@ -57,8 +67,17 @@ test "the server starts with just the values that work as a token, and leaves th
     // One value has all of the others in the middle.
     usable = odd_characters().filter(c => not unusable.has(c)).map(c => "{c}")
     for part in if is_at_an_end { usable } else { [usable.join("")] } {
-      start(["ADMIN_TOKEN={before}{part}{after}"])
-      expect works(with_token("admin", "{before}{part}{after}"))
+      expect is_usable("{before}{part}{after}")
     }
+  })
+}
+
+test "ADMIN_TOKEN has 16 to 2,048 bytes of UTF-8" {
+  test_db.run(main.main, [], autostart: false, () => {
+    expect scenarios.run_command("").stderr.contains("ADMIN_TOKEN: it isn't set")
+    expect refusal_of("x".repeat(15)).contains("under 16 bytes")
+    expect refusal_of("x".repeat(2049)).contains("over 2,048 bytes")
+    expect refusal_of(system.decode_file_name(concat(["x".repeat(16), [0xff]]))).contains("UTF-8")
+    expect is_usable("é".repeat(8)) and is_usable("x".repeat(2048))
   })
 }
