@@ -1,6 +1,6 @@
 import keys
 import tasks
-import server/scenarios { TestClient, anonymous, fill_in_path, served_routes, wait }
+import server/scenarios { TestClient, anonymous, fill_in_path, served_routes, start, wait }
 import server/test_db
 import ./shop { admin, hire, with_server, with_token, works }
 
@@ -263,3 +263,73 @@ test "an upgrade ends a token that was issued for account 1, and puts the rest u
 }
 
 fn old_token(id: Int) -> TestClient { with_token("account {id}", "{id}".repeat(64)) }
+
+// ## Changing ADMIN_TOKEN
+
+const new_value: Str = "a new value for ADMIN_TOKEN"
+
+fn new_admin() -> TestClient { with_token("new admin", new_value) }
+fn restart_with(value: Str) { start(["ADMIN_TOKEN={value}"]) }
+
+test "changing ADMIN_TOKEN ends every chain, and leaves the accounts and their work" {
+  with_server(() => {
+    (a, p) = (hire("a", "admin"), hire("p", "planner"))
+    s = shop.hire_under(a, "s", "sales")
+    shop.stock_catalog()
+    sheet = shop.gang(p, 2, [])
+    accounts = admin().get("/accounts")
+
+    restart_with(shop.admin_token)
+    expect works(a) and works(p) and works(s)
+
+    restart_with(new_value)
+    expect not [admin(), a, p, s].any(client => works(client))
+    expect a.post("/accounts", `{"name":"eve","role":"admin"}`).status() == 401
+    expect accounts.int_at("items.size") == 4 and new_admin().get("/accounts").body == accounts.body
+
+    renewed = issue(new_admin(), 3)
+    expect renewed.get("/sheets/1").body == sheet.body
+    restart_with(new_value)
+    expect works(renewed)
+
+    expect scenarios.count_writes_containing("Kraft") > 0
+    for value in [shop.admin_token, new_value] {
+      expect scenarios.count_writes_containing(value) == 0
+    }
+  })
+}
+
+test "a copy with a new ADMIN_TOKEN accepts nothing that a copy with the old one goes on to issue" {
+  with_server(() => {
+    a = hire("a", "admin")
+    shop.start_second_copy(new_value)
+    ended = [admin(), a, hire("b", "admin"), shop.hire_under(a, "s", "sales")]
+    expect not ended.any(client => works(client.with_port(shop.second_port)))
+
+    restart_with(new_value)
+    expect not ended.any(client => works(client))
+    for issuer in [new_admin(), new_admin().with_port(shop.second_port)] {
+      renewed = issue(issuer, 2)
+      expect works(renewed) and works(renewed.with_port(shop.second_port))
+    }
+  })
+}
+
+test "an upgrade puts existing tokens under the ADMIN_TOKEN that it first starts with" {
+  // A and B are under ADMIN_TOKEN, and A issued P's. Each account's token is its id, 64 times.
+  rows: Sql = """
+    insert into account (name, role) values ('a', 'admin'), ('b', 'admin'), ('p', 'planner');
+    update account set token_hash = sha256(repeat(id::text, 64)::bytea) where id > 1;
+    update account set issued_under = sha256(repeat('2', 64)::bytea) where id = 4
+    """
+  shop.with_upgrade(24, rows, () => {
+    (a, b, p) = (old_token(2), old_token(3), old_token(4))
+    expect works(a) and works(b) and works(p)
+
+    expect admin().delete("/accounts/2/token").status() == 204
+    expect works(b) and not works(p)
+
+    restart_with(new_value)
+    expect not works(b)
+  })
+}

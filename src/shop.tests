@@ -2,9 +2,10 @@
 // and clock.
 import json
 import keys { FakeKeys }
+import shlex
 import sql
 import server/db { Schema }
-import server/scenarios { Reply, TestClient, as_user }
+import server/scenarios { Reply, TestClient, anonymous, as_user, becomes_true, start_command }
 import server/test_db
 import ./database
 import ./main
@@ -34,6 +35,15 @@ pub fn with_token(name: Str, token: Str) -> TestClient {
 }
 
 pub fn admin() -> TestClient { with_token("admin", admin_token) }
+
+// The second copy of the server, which `start_second_copy` starts.
+pub const second_port = 9000
+
+pub fn start_second_copy(value: Str) {
+  _ = start_command("PORT={second_port} ADMIN_TOKEN={shlex.quote(value)}")
+  stranger = anonymous().with_port(second_port)
+  expect becomes_true(10s, () => stranger.get("/healthz").end is :status(200))
+}
 
 pub fn add_account(name: Str, role: Str) -> Int {
   admin().post("/accounts", json.object().put("name", name).put("role", role).finish()).int_at("id")
