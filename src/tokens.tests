@@ -1,5 +1,6 @@
 // Issues and revokes tokens on the server and in a plain model, and compares which still work.
 import keys
+import net
 import tasks
 import server/scenarios { Reply, TestClient }
 import ./shop
@@ -12,8 +13,12 @@ with Keys, keys.KeyChecks = shop.secrets()
 // `under` is a position in the ledger. A token `is_withdrawn` if it was itself revoked or replaced.
 data Entry { client: TestClient, account_id: Int, under: Int?, is_withdrawn: Bool = false }
 
-// Every token that there has ever been, starting with ADMIN_TOKEN.
-data Ledger { tokens: List<Entry> }
+// A copy of the server. `root` is the position in the ledger of its ADMIN_TOKEN.
+data Server { port: net.Port = 8090, root: Int = 0 }
+
+// Every token that there has ever been, starting with ADMIN_TOKEN, and the copy that's being
+// called.
+data Ledger { tokens: List<Entry>, server: Server = Server {} }
 
 type Verb = issue | revoke
 
@@ -28,8 +33,12 @@ fn Ledger.above(self, at: Int) -> List<Entry> {
   entries
 }
 
+fn Ledger.root(self, at: Int) -> Int { @root(@tokens[at].under else return at) }
+
 fn Ledger.works(self, at: Int) -> Bool {
-  not @tokens[at].is_withdrawn and not @above(at).any(entry => entry.is_withdrawn)
+  @root(at) == @server.root
+    and not @tokens[at].is_withdrawn
+    and not @above(at).any(entry => entry.is_withdrawn)
 }
 
 fn Ledger.positions(self) -> List<Int> { List.filled_by(@tokens.size, at => Int(at)) }
@@ -58,16 +67,18 @@ fn Ledger.answer(edit self, request: Request, reply: Reply) -> Text {
 
 // ## The server
 
+fn Ledger.client(self, at: Int) -> TestClient { @tokens[at].client.with_port(@server.port) }
+
 fn Ledger.send(self, request: Request) -> Reply {
   method = if request.verb is :issue { "POST" } else { "DELETE" }
-  @tokens[request.by].client.call(method, "/accounts/{request.account_id}/token", "")
+  @client(request.by).call(method, "/accounts/{request.account_id}/token", "")
 }
 
 fn answer_in(reply: Reply) -> Text {
   if reply.status() == 409 { "409 {reply.text_at("code")}" } else { "{reply.status()}" }
 }
 
-fn Ledger.let_in(self) -> List<Int> { @positions().filter(at => shop.works(@tokens[at].client)) }
+fn Ledger.let_in(self) -> List<Int> { @positions().filter(at => shop.works(@client(at))) }
 
 fn Ledger.follow(edit self, request: Request) {
   reply = @send(request)
@@ -102,6 +113,60 @@ test "a token works until it or one up its chain is withdrawn, whoever asks for 
       newest_first = ledger.working().reversed()
       ledger.follow(Request { by: newest_first[pick % newest_first.size], verb, account_id })
       expect ledger.let_in() == ledger.working()
+    }
+  })
+}
+
+type Value = Int where 0 <= it <= 2
+type CopyNumber = Int where 0 <= it <= 1
+
+// Only the first copy is restarted.
+type Event = ask(CopyNumber, Pick, Verb, AccountId) | restart(Value)
+type Events = List<Event> where it.size <= 8
+
+test "each copy accepts just the chains that began with its own ADMIN_TOKEN, whatever is restarted" (
+  second: Value,
+  events: Events,
+) {
+  set_time_limit(120s)
+  values: [Str] = [
+    shop.admin_token,
+    "a second value for the setting",
+    "a third value for the setting",
+  ]
+  shop.with_server(() => {
+    var ledger = set_up()
+    var roots: List<Int> = [0]
+    for value in values[1..] {
+      roots.push(ledger.tokens.size)
+      ledger.tokens.push(Entry {
+        client: shop.with_token("admin", value),
+        account_id: 1,
+        under: none,
+      })
+    }
+
+    shop.start_second_copy(values[second])
+    var servers = [Server {}, Server { port: shop.second_port, root: roots[second] }]
+
+    // Every run ends by changing the setting, and then putting the first value back.
+    for event in events + [:restart(1), :restart(0)] {
+      match event {
+        :ask(number, pick, verb, account_id) => {
+          ledger.server = servers[number]
+          newest_first = ledger.working().reversed()
+          ledger.follow(Request { by: newest_first[pick % newest_first.size], verb, account_id })
+        }
+        :restart(value) => {
+          scenarios.start(["ADMIN_TOKEN={values[value]}"])
+          servers[0].root = roots[value]
+        }
+      }
+
+      for server in servers {
+        ledger.server = server
+        expect ledger.let_in() == ledger.working()
+      }
     }
   })
 }
