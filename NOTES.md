@@ -33,6 +33,8 @@
     run length and version. Every later plan, preview, fill and list of candidates uses the new
     quantity.
 16. A correction changes no other job, and one that's refused changes nothing.
+17. A copy of the service accepts no token whose chain began with a different ADMIN_TOKEN from its own,
+    and restarting with the same one signs nobody out. The database never holds ADMIN_TOKEN itself.
 
 ## Other rules
 - An overrun limit is in copies, for each order. A customer with a limit of 50 and two orders may get

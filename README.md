@@ -8,16 +8,17 @@ names the jobs that conflict. It can also fill the sheet with waiting jobs, and 
 ## Running it
 
 `stet release` builds the server as out/main. It needs Postgres 14 or later, and makes its own
-tables. Any number of copies can share a database. Stop any copy from before the service recorded
-chains of tokens as you upgrade, since it wouldn't record them. It won't start again afterward.
+tables. Any number of copies can share a database.
 
     export DATABASE_URL=postgres://user:password@localhost/gang_run
-    export ADMIN_TOKEN=$(openssl rand -hex 16)
+    export ADMIN_TOKEN=$(openssl rand -hex 16)    # only the first time
     out/main    # listens on 127.0.0.1:8080, unless HOST or PORT is set
 
-ADMIN_TOKEN is an environment variable, with 16 to 2,048 bytes of UTF-8. It can't begin or end with a
-space, or have a control character such as a line feed or a tab, since no request could send it. Given
-any other value, the service says why and exits with 2, before it touches the database.
+**Keep ADMIN_TOKEN's value between starts, and give every copy the same one.** Changing it signs
+everyone out (see Tokens). It's an environment variable, with 16 to 2,048 bytes of UTF-8. It can't
+begin or end with a space, or have a control character such as a line feed or a tab, since no request
+could send it. Given any other value, the service says why and exits with 2, before it touches the
+database.
 
 With the same ADMIN_TOKEN, on an empty database:
 
@@ -46,6 +47,16 @@ get $PAT /sheets/1/candidates
 post $PAT /sheets/1/preview '{"version": 1, "spoilage_percent": 5, "jobs": [{"job_id": 1}],
   "fill_to_run": 600}'
 ```
+
+### Upgrading
+
+- Stop the older copies as you upgrade. One from before tokens were tied to ADMIN_TOKEN would accept
+  those of any value, and the tokens that it issued wouldn't work on a new copy. It won't start again
+  afterward.
+- The upgrade signs nobody out. Existing tokens count as issued under the value that the upgraded
+  service **first starts with**. So to end them, start it once with the old value, and then change that.
+- **If any of your tokens are from before the service recorded chains, change ADMIN_TOKEN after
+  upgrading.** Otherwise a dismissed admin can return through a token that they issued back then.
 
 ## How a run is worked out
 
@@ -146,9 +157,20 @@ they can be given new tokens. Only how an account's present token was issued cou
 - An admin can't replace a token further up their own chain. They may revoke it, which ends their own.
 - Account 1 has ADMIN_TOKEN alone, which only ends when that setting is changed. Both token routes
   refuse that account, and a token that an earlier version issued for it no longer works.
-- Tokens issued under ADMIN_TOKEN outlast a change of that setting.
 - Tokens from before the service recorded chains keep working, and count as issued under ADMIN_TOKEN.
   So they don't end with the token of the admin who really issued them.
+
+**Changing ADMIN_TOKEN** ends every token issued under the old value, and all down their chains.
+Accounts and work stay, and the new value can issue new tokens.
+
+- Each copy goes by its own value. One with the new value never accepts such a token, even if it's
+  issued later. But one that still has the old value does, and there its admins can still revoke or
+  replace anyone's token. So after a leak, restart every copy.
+- Putting an old value back makes its tokens work again, apart from any that have since been revoked or
+  replaced, and those down their chains. The newer value's tokens then stop working. That undoes a
+  mistyped setting, but **never put back a value that leaked,** or that you changed to shut someone out.
+- The database never holds the value. It has hashes against which a guess could be checked, so choose
+  the value at random.
 
 ## Names of papers and inks
 
@@ -245,7 +267,9 @@ around that code are only tested, for every rule below:
 - A preview changes nothing, and shows what saving would.
 - A correction is saved when it should be, keeps the job's id and place in line, changes no other job
   or sheet, and is used by every later plan.
-- Tokens: recording who issued each, and ending none outside a chain.
+- Tokens: recording who issued each, ending none outside a chain, and accepting only those whose chain
+  began with the copy's own ADMIN_TOKEN.
+- Which values of ADMIN_TOKEN the service starts with.
 
 **The tests:**
 - Compare choosing, naming and filling with a search of every choice, for up to 5 jobs on 10 slots.
@@ -259,8 +283,9 @@ around that code are only tested, for every rule below:
 - Call every route as every role, also while the token is revoked or replaced, and race admins who
   end each other's tokens. Each route is also called while the database is down.
 - Compare which tokens work with a plain model of the chains (src/tokens.tests), after generated
-  requests and after two at once. Compare generated names with the rule above. On two real servers,
-  issue tokens while their chain is ended, and send eight look-alike names at once.
+  requests, after two at once, and on two copies as ADMIN_TOKEN is changed. Compare generated names
+  with the rule above. On two real servers, issue tokens while their chain is ended, and send eight
+  look-alike names at once. Then search a dump for ADMIN_TOKEN (test/admins.py, which needs pg_dump).
 - Time the largest plans with open jobs and filling, and have 24 planners fill at once on two real
   servers (test/filling.py, which needs psql).
 - Race corrections against planning, filling and printing on two real servers (test/correcting.py).

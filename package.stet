@@ -11,6 +11,7 @@ limits src/main.stet
   // One file says which rows a statement can reach.
   only src/access may use server/tables
   nobody may use db.unchecked
+  only src/main may use src/access.seal_old_tokens
 
   // A route takes one of that file's callers, which check that the token hasn't ended.
   only src/access may use http.SignedIn.admit, http.Staff.admit, http.MaybeStaff.admit

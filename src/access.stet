@@ -3,6 +3,7 @@
 
 import error
 import json { Json }
+import sha256
 import sql { Row }
 import server/auth
 import server/db { Tx }
@@ -19,25 +20,47 @@ pub type Role = sales | planner | admin
 pub Role is Json
 pub Role is Row
 
-// The token that a request came with. `hash` is none for ADMIN_TOKEN, which isn't stored.
-pub type Token { pub readonly account_id: Int, pub readonly hash: [u8; 32]? }
+// The token that a request came with. `hash` is none for ADMIN_TOKEN, which isn't stored. `root` is
+// the ADMIN_TOKEN that its chain began with.
+pub type Token {
+  pub readonly account_id: Int,
+  pub readonly hash: [u8; 32]?,
+  pub readonly root: AdminToken,
+}
 
 // The first migration adds this account.
 pub const admin_id = 1
 
-data TokenOwner is Row { id: Int, role: Role }
+// A stored token's seal says which ADMIN_TOKEN its chain began with. It covers the token's own hash
+// too, so one that an older build puts in the same row doesn't inherit it.
+pub fn seal(root: AdminToken, hash: [u8; 32]) -> [u8; 32] {
+  sha256.sha256(concat([root.hash, hash]))
+}
+
+// A migration leaves an empty seal on each token from before there were any. The first start after
+// that fills them all in, as `seal` would, so a later start finds none.
+pub fn seal_old_tokens(root: AdminToken) {
+  db.transaction(tx => tx.execute("""
+    update {Accounts.whole().shared()} set token_seal = sha256({root.hash} || token_hash)
+    where token_seal = ''
+    """))
+}
+
+data TokenOwner is Row { id: Int, role: Role, token_seal: List<u8>? }
 
 // The first admin's token is a setting. Every other is stored, as its hash.
 pub fn sign_in(request: http.SignInRequest, root: AdminToken) -> auth.SignIn<Token> {
   auth.by_hash_with_id(
     request.bearer(),
     hash => {
-      if root.has_hash(hash) {
-        return :found(Token { account_id: admin_id, hash: none }, Int(Role.admin))
+      if sha256.constant_time_eq(hash, root.hash) {
+        return :found(Token { account_id: admin_id, hash: none, root }, Int(Role.admin))
       }
 
       owner = Accounts.whole().find_by_token<TokenOwner>("token_hash", hash) else return :unknown
-      :found(Token { account_id: owner.id, hash }, Int(owner.role))
+      stored = owner.token_seal else return :unknown
+      if not sha256.constant_time_eq(stored, seal(root, hash)) { return :unknown }
+      :found(Token { account_id: owner.id, hash, root }, Int(owner.role))
     },
     token => "{token.account_id}",
   )

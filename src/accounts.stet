@@ -50,6 +50,7 @@ fn replace_token(admin: Admin, edit tx: Tx, id: Int) -> http.Response {
   // An admin's own new token takes the old one's place in the chain.
   token = auth.new_token()
   var changes: sql.Assign<Accounts, sql.Everyone> = "token_hash = {token.hash}"
+  changes.add("token_seal = {access.seal(caller.root, token.hash)}")
   if id != caller.account_id { changes.add("issued_under = {caller.hash}") }
   tx.must_change("update {access.accounts(admin)} set {changes} where id = {id}")
   http.json_with_token(201, "token", token)
@@ -59,7 +60,8 @@ fn revoke_token(admin: Admin, edit tx: Tx, id: Int) {
   check_not_fixed(id)
   end_tokens(admin, edit tx, accounts_below(admin, edit tx, id))
   tx.must_change("""
-    update {access.accounts(admin)} set token_hash = null, issued_under = null where id = {id}
+    update {access.accounts(admin)} set token_hash = null, token_seal = null, issued_under = null
+    where id = {id}
     """)
 }
 
@@ -87,6 +89,7 @@ fn accounts_below(admin: Admin, edit tx: Tx, id: Int) -> List<Int> {
 
 fn end_tokens(admin: Admin, edit tx: Tx, ids: [Int]) {
   tx.execute("""
-    update {access.accounts(admin)} set token_hash = null, issued_under = null where id = any({ids})
+    update {access.accounts(admin)} set token_hash = null, token_seal = null, issued_under = null
+    where id = any({ids})
     """)
 }

@@ -301,12 +301,15 @@ test "changing ADMIN_TOKEN ends every chain, and leaves the accounts and their w
 
 test "a copy with a new ADMIN_TOKEN accepts nothing that a copy with the old one goes on to issue" {
   with_server(() => {
+    scenarios.kill()
+    first = shop.start_copy(shop.first_port, shop.admin_token)
     a = hire("a", "admin")
-    shop.start_second_copy(new_value)
+    _ = shop.start_copy(shop.second_port, new_value)
     ended = [admin(), a, hire("b", "admin"), shop.hire_under(a, "s", "sales")]
     expect not ended.any(client => works(client.with_port(shop.second_port)))
 
-    restart_with(new_value)
+    shop.stop_copy(first)
+    _ = shop.start_copy(shop.first_port, new_value)
     expect not ended.any(client => works(client))
     for issuer in [new_admin(), new_admin().with_port(shop.second_port)] {
       renewed = issue(issuer, 2)

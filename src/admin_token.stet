@@ -4,7 +4,7 @@ import settings
 import sha256
 import server/config
 
-pub type AdminToken { hash: [u8; 32] }
+pub type AdminToken { pub readonly hash: [u8; 32] }
 
 // Fails unless the value is long enough to be safe, and can be sent as a bearer token.
 pub fn from_settings() -> AdminToken {
@@ -25,5 +25,3 @@ pub fn from_settings() -> AdminToken {
 }
 
 fn invalid(take reason: LogLine) -> error.Error { config.invalid("ADMIN_TOKEN", reason) }
-
-pub fn AdminToken.has_hash(self, hash: [u8; 32]) -> Bool { sha256.constant_time_eq(@hash, hash) }

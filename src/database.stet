@@ -187,5 +187,13 @@ pub Migrations is db.Schema {
         create unique index ink_by_name_key on ink ({name_key}) where not is_old_look_alike
         """,
     ),
+    // See `access.seal`. An older build would accept a token whatever ADMIN_TOKEN it began with.
+    db.step(
+      "add_account_token_seal",
+      """
+        alter table account add token_seal bytea;
+        update account set token_seal = '' where token_hash is not null
+        """,
+    ).block_rollback(),
   ]
 }

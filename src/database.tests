@@ -192,3 +192,16 @@ test "the database refuses a token for account 1" {
       .contains("first_admin_has_no_token")
   })
 }
+
+test "a token that an older build goes on to issue isn't accepted, even after a restart" {
+  shop.with_server(() => {
+    _ = (shop.hire("ann", "admin"), shop.add_account("eve", "admin"))
+    expect refusal_of(
+      "update account set token_hash = sha256(repeat(id::text, 64)::bytea) where id > 1"
+    ) == "saved"
+    scenarios.start([])
+    for id in [2, 3] {
+      expect not shop.works(shop.with_token("eve", "{id}".repeat(64)))
+    }
+  })
+}

@@ -93,6 +93,7 @@ pub fn main() {
   // handler has checked is still true when it commits.
   var opened = db.open_from_settings(db.all_serializable())
   opened.migrate<database.Migrations>()
+  with Db = opened { access.seal_old_tokens(root) }
 
   // The cores share what's created above, and the database's connections.
   cores.each(config.core_count(port), _ => {

@@ -2,10 +2,13 @@
 // and clock.
 import json
 import keys { FakeKeys }
+import net
 import shlex
 import sql
 import server/db { Schema }
-import server/scenarios { Reply, TestClient, anonymous, as_user, becomes_true, start_command }
+import server/scenarios {
+  HostProcess, Reply, TestClient, anonymous, as_user, becomes_true, start_command,
+}
 import server/test_db
 import ./database
 import ./main
@@ -36,13 +39,21 @@ pub fn with_token(name: Str, token: Str) -> TestClient {
 
 pub fn admin() -> TestClient { with_token("admin", admin_token) }
 
-// The second copy of the server, which `start_second_copy` starts.
+// Clients call the first port unless they're given the second.
+pub const first_port = 8090
 pub const second_port = 9000
 
-pub fn start_second_copy(value: Str) {
-  _ = start_command("PORT={second_port} ADMIN_TOKEN={shlex.quote(value)}")
-  stranger = anonymous().with_port(second_port)
-  expect becomes_true(10s, () => stranger.get("/healthz").end is :status(200))
+// Starts a copy of the server that can be stopped by itself, where `scenarios.start` stops them
+// all.
+pub fn start_copy(port: net.Port, value: Str) -> HostProcess {
+  process = start_command("PORT={port} ADMIN_TOKEN={shlex.quote(value)}")
+  expect becomes_true(10s, () => anonymous().with_port(port).get("/healthz").end is :status(200))
+  process
+}
+
+pub fn stop_copy(process: HostProcess) {
+  process.signal(:term)
+  expect process.wait_for_exit(1m) == 0
 }
 
 pub fn add_account(name: Str, role: Str) -> Int {

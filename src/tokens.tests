@@ -14,7 +14,7 @@ with Keys, keys.KeyChecks = shop.secrets()
 data Entry { client: TestClient, account_id: Int, under: Int?, is_withdrawn: Bool = false }
 
 // A copy of the server. `root` is the position in the ledger of its ADMIN_TOKEN.
-data Server { port: net.Port = 8090, root: Int = 0 }
+data Server { port: net.Port = shop.first_port, root: Int = 0 }
 
 // Every token that there has ever been, starting with ADMIN_TOKEN, and the copy that's being
 // called.
@@ -146,7 +146,9 @@ test "each copy accepts just the chains that began with its own ADMIN_TOKEN, wha
       })
     }
 
-    shop.start_second_copy(values[second])
+    scenarios.kill()
+    var first = shop.start_copy(shop.first_port, values[0])
+    _ = shop.start_copy(shop.second_port, values[second])
     var servers = [Server {}, Server { port: shop.second_port, root: roots[second] }]
 
     // Every run ends by changing the setting, and then putting the first value back.
@@ -158,7 +160,8 @@ test "each copy accepts just the chains that began with its own ADMIN_TOKEN, wha
           ledger.follow(Request { by: newest_first[pick % newest_first.size], verb, account_id })
         }
         :restart(value) => {
-          scenarios.start(["ADMIN_TOKEN={values[value]}"])
+          shop.stop_copy(first)
+          first = shop.start_copy(shop.first_port, values[value])
           servers[0].root = roots[value]
         }
       }

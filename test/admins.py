@@ -2,6 +2,7 @@
 """Admins on two copies of the server issue tokens while their chain is ended, and add look-alike
 names at once. Then a very long chain of tokens is ended, and a very wide one. Last, ADMIN_TOKEN is
 changed."""
+import hashlib
 import os
 import subprocess
 import time
@@ -10,9 +11,11 @@ from concurrent.futures import ThreadPoolExecutor
 from service import ADMIN, PORT, call, ok, server
 
 # Adds 100,000 admins. The nth has the token that `token_in` gives, issued under that of {issuer}.
+# Each is sealed by the ADMIN_TOKEN whose hash is {root}.
 TREE = """
-    insert into account (name, role, token_hash, issued_under)
+    insert into account (name, role, token_hash, token_seal, issued_under)
     select 'admin', 'admin', sha256(lpad(n::text, 64, '{pad}')::bytea),
+      sha256(decode('{root}', 'hex') || sha256(lpad(n::text, 64, '{pad}')::bytea)),
       case when n > 1 then sha256(lpad(({issuer})::text, 64, '{pad}')::bytea) end
     from generate_series(1, 100000) n
 """
@@ -69,7 +72,7 @@ def race_for_name(pool, admins, path, n):
 
 def end_large_tree(method, pad, issuer):
     path = f"/accounts/{add_admin() + 1}/token"
-    tree = TREE.format(pad=pad, issuer=issuer)
+    tree = TREE.format(pad=pad, issuer=issuer, root=hashlib.sha256(ADMIN.encode()).hexdigest())
     subprocess.run(["psql", "-Xqc", tree, os.environ["DATABASE_URL"]], check=True)
     last = token_in(pad, 100_000)
     assert call(last, "POST", path)[1]["code"] == "own_issuer"
@@ -91,4 +94,9 @@ with server(PORT), server(PORT + 1), ThreadPoolExecutor(8) as threads:
     assert all(works(token) for token in bystanders)
 
 with server(admin_token=ADMIN[::-1]):
-    assert not works(ADMIN) and all(works(token) for token in bystanders)
+    assert works(ADMIN[::-1]) and not any(works(token) for token in [ADMIN, *bystanders])
+
+dump = subprocess.check_output(["pg_dump", os.environ["DATABASE_URL"]], text=True)
+assert "token_seal" in dump
+for value in (ADMIN, ADMIN[::-1]):
+    assert value not in dump and value.encode().hex() not in dump
