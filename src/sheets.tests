@@ -194,3 +194,29 @@ test "whatever fails while two planners race, the job ends up on one whole sheet
       == [wanted, own[winner]]
   })
 }
+
+test "a retry of a save or a replan gets 409 once the sheet is discarded, and changes nothing" {
+  with_shop(staff => {
+    job = staff.job(1000, 0)
+    saver = staff.planner.with_header("idempotency-key", "K1")
+    replanner = staff.planner.with_header("idempotency-key", "K2")
+    discarder = staff.planner.with_header("idempotency-key", "K3")
+    saved = gang(saver, 4, [(job, 2)], spoilage: 5)
+    expect saved.status() == 201 and saved.int_at("run_length") == 527
+    replanned = regang(replanner, 1, 1, [(job, 4)], spoilage: 5)
+    expect replanned.status() == 200 and replanned.int_at("run_length") == 264
+    again = gang(saver, 4, [(job, 2)], spoilage: 5)
+    expect again.status() == 201 and again.body == saved.body
+
+    expect discarder.delete("/sheets/1?version=2").status() == 204
+    for retry in [
+      gang(saver, 4, [(job, 2)], spoilage: 5),
+      regang(replanner, 1, 1, [(job, 4)], spoilage: 5),
+    ] {
+      expect retry.status() == 409 and retry.text_at("code") == "already_done"
+    }
+
+    expect discarder.delete("/sheets/1?version=2").status() == 204
+    expect staff.planner.get("/sheets").int_at("items.size") == 0 and staff.waiting_ids() == [job]
+  })
+}
