@@ -1,7 +1,7 @@
 // Runs generated requests on the server and on the plain model in model.tests, and compares the two
 // after each one.
 import keys
-import server/scenarios
+import server/scenarios { Reply }
 import ./model { Correction, Model, Order, Plan, Request, Seen, Setup }
 import ./shop { Percent }
 
@@ -129,6 +129,46 @@ test "the server agrees with a plain model" (orders: Orders, limit: Limit, actio
       _ = plain.follow(staff, action.request(orders, plain))
       expect model.look_at(staff) == plain.view()
     }
+  })
+}
+
+// A change that succeeded, with the clients who sent it under a key of its own.
+data Done { staff: shop.Shop, request: Request, reply: Reply }
+
+// Whether the sheet or the job that the reply was about has since been discarded or canceled.
+fn Done.is_gone(self, plain: Model) -> Bool {
+  if @request is :correct(job_id, _) { return not plain.orders.has(job_id) }
+  model.answer_in(@reply).sheet is some(sheet) and not plain.gangs.any(gang => gang.id == sheet.id)
+}
+
+test "a retry gets its first reply until what that shows is gone, and never changes anything" (
+  orders: Orders,
+  actions: Actions,
+) {
+  set_time_limit(120s)
+  shop.with_shop(staff => {
+    var plain = model.set_up(staff, [12, 12], List.filled_by(job_count, at => orders.get(at)))
+    var done = List<Done>()
+
+    // Drawn requests are often refused, so every run fills a sheet, and ends by discarding one.
+    first: List<Action> = [:fill(none, 30, like: 0), :correct(0, none, is_renamed: true)]
+    for at, action in first + actions + [:refill(0, none, 30), :discard(0)] {
+      (keyed, request) = (staff.with_key("key {at}"), action.request(orders, plain))
+      reply = model.send(keyed, request)
+      expect model.answer_in(reply) == plain.answer(request, model.answer_in(reply))
+      if reply.status() < 300 { done.push(Done { staff: keyed, request, reply }) }
+    }
+
+    for earlier in done {
+      retry = model.send(earlier.staff, earlier.request)
+      if earlier.is_gone(plain) {
+        expect retry.status() == 409 and retry.text_at("code") == "already_done"
+      } else {
+        expect (retry.status(), retry.body) == (earlier.reply.status(), earlier.reply.body)
+      }
+    }
+
+    expect model.look_at(staff) == plain.view()
   })
 }
 

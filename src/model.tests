@@ -30,7 +30,7 @@ pub type Request =
 
 data JobOnSheet is Json { job_id: Int, slots: Int, copies: Int, overrun: Int }
 
-data Sheet is Json {
+pub data Sheet is Json {
   id: Int,
   version: Int,
   is_printed: Bool,

@@ -43,15 +43,8 @@ fn with_race(requests: [Request; 2], scene: fn(Race)) {
     }
 
     others = Shop { sales: shop.hire("al", "sales"), planner: shop.hire("bo", "planner") }
-    scene(Race { teams: [with_key(staff), with_key(others)], requests, before })
+    scene(Race { teams: [staff.with_key("k"), others.with_key("k")], requests, before })
   })
-}
-
-fn with_key(staff: Shop) -> Shop {
-  Shop {
-    sales: staff.sales.with_header("idempotency-key", "k"),
-    planner: staff.planner.with_header("idempotency-key", "k"),
-  }
 }
 
 fn Race.run(self) -> List<Reply> { tasks.map_index(2, i => model.send(@teams[i], @requests[i])) }

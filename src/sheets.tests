@@ -198,9 +198,9 @@ test "whatever fails while two planners race, the job ends up on one whole sheet
 test "a retry of a save or a replan gets 409 once the sheet is discarded, and changes nothing" {
   with_shop(staff => {
     job = staff.job(1000, 0)
-    saver = staff.planner.with_header("idempotency-key", "K1")
-    replanner = staff.planner.with_header("idempotency-key", "K2")
-    discarder = staff.planner.with_header("idempotency-key", "K3")
+    saver = staff.with_key("K1").planner
+    replanner = staff.with_key("K2").planner
+    discarder = staff.with_key("K3").planner
     saved = gang(saver, 4, [(job, 2)], spoilage: 5)
     expect saved.status() == 201 and saved.int_at("run_length") == 527
     replanned = regang(replanner, 1, 1, [(job, 4)], spoilage: 5)

@@ -120,6 +120,13 @@ pub fn with_shop(scene: fn(Shop)) {
   })
 }
 
+pub fn Shop.with_key(self, key: Str) -> Shop {
+  Shop {
+    sales: @sales.with_header("idempotency-key", key),
+    planner: @planner.with_header("idempotency-key", key),
+  }
+}
+
 // Adds an order for a new customer, and returns the job's id.
 pub fn Shop.job(self, quantity: Int, overrun_limit: Int) -> Int {
   order(@sales, add_customer(@sales, overrun_limit), quantity).int_at("id")
