@@ -4,6 +4,9 @@
 - Does anyone give ADMIN_TOKEN as a file in /run/secrets, or in the folder that STET_KEYS names? That
   was never documented, but it worked. Stet doesn't let a program see the characters of such a key, so
   to check them, the service now only reads the environment variable.
+- Should a retry of a correction get 409 once the job's sheet is discarded? Its first reply shows a job
+  and not a sheet, but has that sheet's id in `sheet_id`. The ticket leaves other retries as they were,
+  so today it gets that reply.
 
 ## Rules that must always hold
 1. Every order on a sheet is covered in full, after the expected spoilage.
@@ -35,6 +38,7 @@
 16. A correction changes no other job, and one that's refused changes nothing.
 17. A copy of the service accepts no token whose chain began with a different ADMIN_TOKEN from its own,
     and restarting with the same one signs nobody out. The database never holds ADMIN_TOKEN itself.
+18. A retry never shows a sheet that has been discarded, and never does the work twice.
 
 ## Other rules
 - An overrun limit is in copies, for each order. A customer with a limit of 50 and two orders may get
@@ -63,9 +67,10 @@
 - A sheet's new plan has to have `jobs`, even with `fill_to_run`. An empty list takes every job off.
 - Each candidate is judged by itself, and may lengthen the run. Two candidates may not suit each
   other, and being offered doesn't reserve a job.
-- A retry under an `Idempotency-Key` gets the first reply for a day, even if its sheet has since been
-  changed or discarded. Once a job is canceled, a retry of its order or of a correction to it gets 409
-  `already_done`.
+- A retry under an `Idempotency-Key` gets the first reply for a day, even if its sheet or job has since
+  been changed. Once a sheet is discarded, a retry of its save or of a replan gets 409 `already_done`,
+  unless the reply was kept by a version from before that rule. So does a retry of an order or of a
+  correction to it, once the job is canceled.
 - A preview ignores an `Idempotency-Key`. It's worked out afresh each time, and doesn't use the key up.
 - Customers, papers, inks and accounts are never deleted. Two customers may have the same name.
 - A quantity is 1 to 1,000,000,000, and an overrun limit 0 to 1,000,000,000. A sheet has 1 to 1,000

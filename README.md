@@ -127,7 +127,8 @@ and its `next` as `?after=` for more. A page of candidates looks at up to 2,000 
 sheet's paper and inks, so it may be short or even empty. The list only ends when there's no `next`.
 
 A write can be retried safely under an `Idempotency-Key` header, apart from issuing a token. Each try
-at that issues another, and ends the last.
+at that issues another, and ends the last. A retry gets the first reply, or 409 `already_done` if the
+sheet that it saved has since been discarded, or the job that it entered or corrected has been canceled.
 
 A refusal has an `error` to read. These also have a `code`, and some list the `jobs` at fault:
 
@@ -269,6 +270,7 @@ around that code are only tested, for every rule below:
   or sheet, and is used by every later plan.
 - Tokens: recording who issued each, ending none outside a chain, and accepting only those whose chain
   began with the copy's own ADMIN_TOKEN.
+- A retry doesn't show a discarded sheet, or do its work twice.
 - Which values of ADMIN_TOKEN the service starts with.
 
 **The tests:**
@@ -276,7 +278,8 @@ around that code are only tested, for every rule below:
 - Compare the server with a plain model of the spec (src/model.tests), on generated orders of up to
   12 copies, sets of inks and hundredths of spoilage. After each plan, printing, discard,
   correction, cancellation or new limit, they compare the reply, the jobs, every sheet and its
-  candidates. Plans may have open jobs and filling, and each is previewed first.
+  candidates. Plans may have open jobs and filling, and each is previewed first. Another test
+  retries each such change that succeeded.
 - Send two changes at once, which have to end as the model says they would one at a time
   (src/races.tests). The races for one job, between two sheets or between a plan and a cancellation,
   also run in other orders, under simulated faults and on two real servers.

@@ -218,6 +218,11 @@ Sheets is tables.Shared {
   fixed = ["paper_id", "ink_ids", "slots"]
 }
 
+pub Sheets is row_ids.Table {
+  Key = Int
+  fn column() -> row_ids.Column { Sheets.whole().ids_in("id") }
+}
+
 pub fn sheets() -> sql.Rows<Sheets> { Sheets.rows().read_only() }
 pub fn sheets_to_add(_: Planner) -> sql.Writable<Sheets, sql.Everyone> { Sheets.rows() }
 pub fn sheets_to_change(_: Planner) -> sql.Writable<Sheets, sql.Everyone> { Sheets.rows() }

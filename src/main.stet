@@ -57,7 +57,7 @@ claim before access.jobs_to_place(_) inside db.change {
 // A new plan makes a new version, so nobody can print or replace a plan that they haven't seen.
 claim before sheets.save_plan(_, _, sheet, _) inside db.change {
   access.sheets_to_add called or any sheets.start_next_version(_, _, current, _) returned _ {
-    current.id == sheet.id and sheet_rows.find_unprinted returned current
+    current.id.value == sheet.id and sheet_rows.find_unprinted returned current
   }
 }
 

@@ -4,14 +4,16 @@ import json { Json }
 import sql { Row }
 import server/db { Tx }
 import server/row
-import ./access
+import server/row_ids { Id }
+import ./access { Sheets }
 import ./catalog { Setup }
 import ./plans { Job, Placement }
 import ./refusals { is_refusal }
 import ./runs { RunLength, Slots, Spoilage }
 
+// With an `Id`, a reply that shows the sheet is only repeated until the sheet is discarded.
 pub data SheetRow is Json, Row {
-  id: Int,
+  id: Id<Sheets>,
   version: Int,
   is_printed: Bool,
   paper_id: Int,
@@ -23,7 +25,7 @@ pub data SheetRow is Json, Row {
 
 pub fn SheetRow.sheet(self) -> plans.Sheet {
   setup = Setup { paper_id: @paper_id, ink_ids: @ink_ids }
-  plans.Sheet { id: @id, setup, slots: @slots, spoilage: @spoilage_percent }
+  plans.Sheet { id: @id.value, setup, slots: @slots, spoilage: @spoilage_percent }
 }
 
 pub fn find(edit tx: Tx, id: Int) -> SheetRow {

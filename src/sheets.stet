@@ -95,7 +95,7 @@ fn add_sheet(planner: Planner, edit tx: Tx, new: NewSheet) -> Created<SheetView>
 
   plan = work_out(edit tx, added.sheet(), new.jobs, new.fill_to_run)
   save_plan(edit tx, planner, added.sheet(), plan)
-  Created(view(edit tx, added.id))
+  Created(view(edit tx, added.id.value))
 }
 
 data NewPlan is Json {
