@@ -1,7 +1,9 @@
 // Plans that ask for waiting jobs to be added, with `fill_to_run`.
 import keys
 import tasks
-import server/scenarios
+import server/db { Db }
+import server/scenarios { Reply }
+import server/test_db
 import ./shop { all_open, gang, hire, job_ids, per_job, regang, with_shop }
 
 with scenarios
@@ -87,5 +89,52 @@ test "two planners who fill at once share out the waiting jobs" {
     sheets =
       replies.map(reply => (job_ids(reply), per_job(reply, "slots"), reply.int_at("run_length")))
     expect sheets.sorted() == [([1, 2, 3, 4], [1, 1, 1, 1], 500), ([5, 6], [2, 2], 250)]
+  })
+}
+
+// ## Where filling stops
+
+// Enters this many orders for customer 1, with the usual paper and inks. None fits a short run.
+fn add_backlog(count: Int) {
+  with db.Pool = db.new_pool(), Db = test_db.of_scene() {
+    db.transaction(tx => tx.execute("""
+      insert into job (customer_id, title, quantity, paper_id, ink_ids)
+      select 1, 'Flyers', 1000000, 1, array[1, 2] from generate_series(1, {count}::int)
+      """))
+  }
+}
+
+// The jobs, their slots, the run length and `fill_cut_short`, if the reply has that.
+fn summary(reply: Reply) -> (List<Int>, List<Int>, Int, Text?) {
+  cut_short = if reply.contains("fill_cut_short") {
+    some(reply.json_at("fill_cut_short"))
+  } else {
+    none
+  }
+
+  (job_ids(reply), per_job(reply, "slots"), reply.int_at("run_length"), cut_short)
+}
+
+test "a reply says whether filling stopped before the last waiting job" {
+  with_shop(staff => {
+    planner = staff.planner
+    customer = shop.add_customer(staff.sales, 0)
+    add_backlog(1999)
+    a = shop.order(staff.sales, customer, 100).int_at("id")
+    _ = shop.order(staff.sales, customer, 100, paper_id: 2)
+    expect summary(gang(planner, 4, [], fill_to_run: 500, is_preview: true))
+      == ([a], [4], 25, "false")
+
+    b = shop.order(staff.sales, customer, 100).int_at("id")
+    expect summary(gang(planner, 4, [], fill_to_run: 500, is_preview: true))
+      == ([a], [4], 25, "true")
+    expect summary(gang(planner, 4, all_open([a]), fill_to_run: 500, is_preview: true))
+      == ([a, b], [2, 2], 50, "false")
+    expect summary(gang(planner, 4, all_open([a]), is_preview: true)) == ([a], [4], 25, none)
+
+    saved = gang(planner, 4, [], fill_to_run: 500)
+    expect saved.status() == 201 and summary(saved) == ([a], [4], 25, "true")
+    expect summary(planner.get("/sheets/1")) == ([a], [4], 25, none)
+    expect summary(regang(planner, 1, 1, [], fill_to_run: 500)) == ([b], [4], 25, "false")
   })
 }
