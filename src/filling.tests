@@ -138,3 +138,40 @@ test "a reply says whether filling stopped before the last waiting job" {
     expect summary(regang(planner, 1, 1, [], fill_to_run: 500)) == ([b], [4], 25, "false")
   })
 }
+
+test "every way to fill either tries the last waiting job, or says that it was cut short" {
+  set_time_limit(120s)
+  counted = each(1, 2000, 2001, 2002)
+  is_new = each(true, false)
+  with_shop(staff => {
+    // None of these counts. Job 1 will be listed, 2 is on the sheet that's replanned, and 3 on
+    // another.
+    staff.jobs([100, 100, 100], 0)
+    _ = (gang(staff.planner, 4, [(2, 1)]), gang(staff.planner, 4, [(3, 1)]))
+    _ = (
+      shop.order(staff.sales, 1, 100, paper_id: 2),
+      shop.order(staff.sales, 1, 100, ink_ids: [1]),
+    )
+
+    add_backlog(counted - 1)
+    last = shop.order(staff.sales, 1, 100).int_at("id")
+    cut_short: Text = "{counted > 2000}"
+
+    // It's the same if the listed job leaves no room, or alone needs a longer run.
+    for (slots, fill_to_run) in [(4, 100), (1, 99)] {
+      full = gang(staff.planner, 4, [(1, slots)], fill_to_run: fill_to_run, is_preview: true)
+      expect job_ids(full) == [1] and full.json_at("fill_cut_short") == cut_short
+    }
+
+    for is_preview in [true, false] {
+      reply = if is_new {
+        gang(staff.planner, 4, [(1, 1)], fill_to_run: 100, is_preview: is_preview)
+      } else {
+        regang(staff.planner, 1, 1, [(1, 1)], fill_to_run: 100, is_preview: is_preview)
+      }
+
+      expect reply.json_at("fill_cut_short") == cut_short
+      expect job_ids(reply) == if counted > 2000 { [1] } else { [1, last] }
+    }
+  })
+}

@@ -40,6 +40,7 @@ pub data Sheet is Json {
   run_length: Int,
   empty_slots: Int,
   jobs: List<JobOnSheet>,
+  fill_cut_short: Bool? = none,
 }
 
 // `named` has the jobs that a refusal lists, and `sheet` is the one that a change shows.
@@ -242,13 +243,13 @@ fn Model.carry_out(edit self, request: Request, new_id: Int) -> Answer {
       (layout, run) = @fill(none, setup, plan)
       gang = Gang { id: new_id, version: 1, setup, plan: layout, run }
       @gangs.push(gang)
-      Answer { status: 201, sheet: @show(gang) }
+      Answer { status: 201, sheet: @show_planned(gang, plan) }
     }
     :replan(seen, plan) => {
       at = @open(seen)
       (layout, run) = @fill(seen.id, @gangs[at].setup, plan)
       @gangs[at] = Gang { ..@gangs[at], version: seen.version + 1, plan: layout, run }
-      Answer { status: 200, sheet: @show(@gangs[at]) }
+      Answer { status: 200, sheet: @show_planned(@gangs[at], plan) }
     }
     :print(seen) => {
       at = @open(seen)
@@ -298,6 +299,11 @@ fn Model.show(self, gang: Gang) -> Sheet {
       JobOnSheet { job_id: job.0, slots: job.1, copies: @orders[job.0].quantity + overrun, overrun }
     }),
   }
+}
+
+// The tests' shops have far too few jobs for filling to be cut short.
+fn Model.show_planned(self, gang: Gang, plan: Plan) -> Sheet {
+  Sheet { ..@show(gang), fill_cut_short: plan.fill_to_run.map(_ => false) }
 }
 
 fn Model.offers(self, gang: Gang) -> List<Offer> {
