@@ -82,6 +82,8 @@ jobs on, spoiled sheets included.
   **2,000 at most**. It adds each as an open job if the plan would then be accepted with a run of at
   most `fill_to_run`. All open jobs' slots are chosen afresh each time.
 - A job that the request takes off the sheet isn't put back, and doesn't count toward the 2,000.
+- The reply, saved or previewed, has `fill_cut_short`. It's true if more than 2,000 jobs that count were
+  waiting, so that some weren't tried, even if the sheet is full. Other replies don't have that field.
 
 A null for `slots` or `fill_to_run` counts as leaving it out.
 
@@ -264,7 +266,7 @@ around that code are only tested, for every rule below:
 **Also only tested:**
 - Plans: refusing a job that's listed twice, the order of the faults if there are open jobs, and which
   jobs `no_slot_choice` names.
-- Filling adds each job that it can, oldest first.
+- Filling adds each job that it can, oldest first, and says when it was cut short.
 - A preview changes nothing, and shows what saving would.
 - A correction is saved when it should be, keeps the job's id and place in line, changes no other job
   or sheet, and is used by every later plan.

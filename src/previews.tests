@@ -27,7 +27,7 @@ test "a preview of a new plan leaves the sheet as it is, and is refused as savin
     before = gang(staff.planner, 8, listed, spoilage: 5, fill_to_run: 527)
     shown = regang(staff.planner, 1, 1, listed, 5, fill_to_run: 527, is_preview: true)
     expect shown.status() == 200 and shown.int_at("run_length") == 176 and job_ids(shown) == [1, 4]
-    expect staff.planner.get("/sheets/1").body == before.body
+    expect staff.planner.get("/sheets/1").body == before.body.replace(`,"fill_cut_short":false`, "")
 
     stale = regang(staff.planner, 1, 2, listed, 5, fill_to_run: 527, is_preview: true)
     expect stale.status() == 409 and stale.text_at("code") == "stale_version"

@@ -34,7 +34,14 @@ pub fn add_routes(edit router: http.Router<access.Token>) {
 // ## Reading
 
 data JobOnSheet is Json { job_id: Int, slots: Slots, copies: Int, overrun: Int }
-data SheetView is Json { sheet: Flat<SheetRow>, empty_slots: Int, jobs: List<JobOnSheet> }
+
+// Only the reply to a request with `fill_to_run` has `fill_cut_short`.
+data SheetView is Json {
+  sheet: Flat<SheetRow>,
+  empty_slots: Int,
+  jobs: List<JobOnSheet>,
+  fill_cut_short: Bool?,
+}
 
 fn show_jobs(
   placements: [Placement],
@@ -52,10 +59,11 @@ fn show_jobs(
   })
 }
 
-fn view(edit tx: Tx, id: Int) -> SheetView {
+fn view(edit tx: Tx, id: Int, fill_cut_short: Bool? = none) -> SheetView {
   sheet = sheet_rows.find(edit tx, id)
   jobs = show_jobs(sheet_rows.placements(edit tx, id), sheet.run_length, sheet.spoilage_percent)
-  SheetView { empty_slots: sheet.slots - jobs.sum(job => job.slots), sheet: Flat(sheet), jobs }
+  empty_slots = sheet.slots - jobs.sum(job => job.slots)
+  SheetView { sheet: Flat(sheet), empty_slots, jobs, fill_cut_short }
 }
 
 fn list_sheets(_: Employee, paging: Paging) -> Page<SheetRow> {
@@ -93,9 +101,9 @@ fn add_sheet(planner: Planner, edit tx: Tx, new: NewSheet) -> Created<SheetView>
     returning *
     """))
 
-  plan = work_out(edit tx, added.sheet(), new.jobs, new.fill_to_run)
-  save_plan(edit tx, planner, added.sheet(), plan)
-  Created(view(edit tx, added.id.value))
+  outcome = work_out(edit tx, added.sheet(), new.jobs, new.fill_to_run)
+  save_plan(edit tx, planner, added.sheet(), outcome.plan)
+  Created(view(edit tx, added.id.value, outcome.fill_cut_short))
 }
 
 data NewPlan is Json {
@@ -125,10 +133,10 @@ fn replan(planner: Planner, edit tx: Tx, id: Int, new: NewPlan) -> SheetView {
   sheet = plans.Sheet { ..current.sheet(), spoilage: new.spoilage_percent }
 
   // The old jobs are released afterward, so that filling doesn't find them waiting.
-  plan = work_out(edit tx, sheet, new.jobs, new.fill_to_run)
+  outcome = work_out(edit tx, sheet, new.jobs, new.fill_to_run)
   release_jobs(edit tx, planner, id)
-  save_plan(edit tx, planner, sheet, plan)
-  view(edit tx, id)
+  save_plan(edit tx, planner, sheet, outcome.plan)
+  view(edit tx, id, outcome.fill_cut_short)
 }
 
 data Seen is Json { version: Int }
@@ -218,16 +226,19 @@ fn pair_up(shares: Shares, found: [Job]) -> List<Entry> {
 // Filling tries this many waiting jobs at most.
 const max_tried = 2000
 
-// The jobs that filling tries, oldest first.
+// The jobs that filling tries, oldest first, and one more to tell whether any are left.
 fn find_unlisted(edit tx: Tx, sheet: plans.Sheet, shares: Shares) -> List<Job> {
   tx.all<Job>("""
     select * from {sheet_rows.waiting_jobs(sheet.setup)}
-    where id <> all({shares.map(share => share.job_id)}) order by id limit {max_tried}
+    where id <> all({shares.map(share => share.job_id)}) order by id limit {max_tried + 1}
     """)
 }
 
+// `fill_cut_short` is none unless the request asked for filling.
+data Outcome { plan: Plan, fill_cut_short: Bool? }
+
 // Returns the plan that a request comes to, or fails with its refusal. It only reads.
-fn work_out(edit tx: Tx, sheet: plans.Sheet, shares: Shares, fill_to_run: FillToRun?) -> Plan {
+fn work_out(edit tx: Tx, sheet: plans.Sheet, shares: Shares, fill_to_run: FillToRun?) -> Outcome {
   // An unknown job is reported before any other fault in the jobs.
   claim before choices.decide(judged, entries) {
     judged == sheet and (fill_to_run is not none or find_entries(_, shares) returned entries)
@@ -252,17 +263,27 @@ fn work_out(edit tx: Tx, sheet: plans.Sheet, shares: Shares, fill_to_run: FillTo
   }
 
   claim if succeeds {
-    plans.run_length(sheet, result.placements) returned result.run_length
+    plans.run_length(sheet, result.plan.placements) returned result.plan.run_length
   }
 
   claim if succeeds {
-    if fill_to_run is none { choices.decide returned result } else { choices.fill returned result }
+    if fill_to_run is none {
+      choices.decide returned result.plan
+    } else {
+      choices.fill returned result.plan
+    }
   }
 
   listed = find_entries(edit tx, shares)
   {
-    longest_run = fill_to_run else return choices.decide(sheet, listed)
-    choices.fill(sheet, listed, find_unlisted(edit tx, sheet, shares), longest_run)
+    longest_run = fill_to_run
+      else return Outcome { plan: choices.decide(sheet, listed), fill_cut_short: none }
+
+    waiting = find_unlisted(edit tx, sheet, shares)
+    Outcome {
+      plan: choices.fill(sheet, listed, waiting.first_items(max_tried), longest_run),
+      fill_cut_short: waiting.size > max_tried,
+    }
   } catch plans.Refusal(refusal) {
     fail refusals.of_plan(refusal, sheet)
   }
@@ -297,9 +318,11 @@ data Preview is Json {
   run_length: RunLength,
   empty_slots: Int,
   jobs: List<JobOnSheet>,
+  fill_cut_short: Bool?,
 }
 
-fn preview(sheet: plans.Sheet, plan: Plan) -> Preview {
+fn preview(sheet: plans.Sheet, outcome: Outcome) -> Preview {
+  Outcome { plan, fill_cut_short } = outcome
   Preview {
     paper_id: sheet.setup.paper_id,
     ink_ids: sheet.setup.ink_ids,
@@ -308,6 +331,7 @@ fn preview(sheet: plans.Sheet, plan: Plan) -> Preview {
     run_length: plan.run_length,
     empty_slots: sheet.slots - plan.placements.sum(placed => placed.slots),
     jobs: show_jobs(plan.placements, plan.run_length, sheet.spoilage),
+    fill_cut_short,
   }
 }
 

@@ -84,7 +84,8 @@ with server(PORT), server(PORT + 1), ThreadPoolExecutor(24) as pool:
     order(sheet, 1999, EXACT, 1_000_003)
     last_tried, _ = order(sheet, 2, EXACT, 100)
     plan = {**plan, "jobs": left_open([listed]), "fill_to_run": 100}
-    assert jobs_on(preview_and_save("2,000 tried", plan, first["id"])) == [listed, last_tried]
+    deep = preview_and_save("2,000 tried", plan, first["id"])
+    assert jobs_on(deep) == [listed, last_tried] and deep["fill_cut_short"] is True
 
     # All want the same oldest jobs, on two copies of the server.
     planners = [hire("planner") for _ in range(24)]
