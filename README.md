@@ -103,7 +103,9 @@ even to its title, gets `sheet_printed`.
 
 ## Routes
 
-Each takes `Authorization: Bearer TOKEN`, apart from `GET /healthz`.
+Each takes `Authorization: Bearer TOKEN`, apart from `GET /healthz`. That gives 200 and `ok` while the
+database answers, and 503 while it doesn't, within 10 seconds of either change. It may take about 4
+seconds to reply, so give a monitor a longer timeout than that.
 
 | Route | Who | Takes |
 |-|-|-|
@@ -273,7 +275,7 @@ around that code are only tested, for every rule below:
 - Tokens: recording who issued each, ending none outside a chain, and accepting only those whose chain
   began with the copy's own ADMIN_TOKEN.
 - A retry doesn't show a discarded sheet, or do its work twice.
-- Which values of ADMIN_TOKEN the service starts with.
+- Which values of ADMIN_TOKEN the service starts with, and what `GET /healthz` says.
 
 **The tests:**
 - Compare choosing, naming and filling with a search of every choice, for up to 5 jobs on 10 slots.
@@ -294,6 +296,7 @@ around that code are only tested, for every rule below:
 - Time the largest plans with open jobs and filling, and have 24 planners fill at once on two real
   servers (test/filling.py, which needs psql).
 - Race corrections against planning, filling and printing on two real servers (test/correcting.py).
+- Watch `GET /healthz` through each kind of outage, and through a silent one on a real server.
 - Upgrade a database that has look-alike names, old tokens and one for account 1.
 - Send the largest requests, have 16 planners search 100,000 waiting jobs at once, and end a chain of
   100,000 tokens. The scripts for those last two need psql.

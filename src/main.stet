@@ -16,6 +16,7 @@ import ./candidates
 import ./catalog
 import ./customers
 import ./database
+import ./health
 import ./jobs
 import ./plans
 import ./refusals
@@ -73,7 +74,7 @@ fn add_routes(edit router: http.Router<access.Token>) {
   jobs.add_routes(edit router)
   sheets.add_routes(edit router)
   candidates.add_routes(edit router)
-  router.health("/healthz", () => true)
+  router.health("/healthz", health.is_reachable)
 }
 
 // HOSTS lists the names that the server answers to, and DATABASE_URL names the database.
@@ -95,9 +96,12 @@ pub fn main() {
   opened.migrate<database.Migrations>()
   with Db = opened { access.seal_old_tokens(root) }
 
+  // The health check needs the database's address, to open a connection of its own.
+  for_health = settings.give(opened.for_background())
+
   // The cores share what's created above, and the database's connections.
   cores.each(config.core_count(port), _ => {
-    with Db = opened {
+    with Db = opened, settings.Given = for_health {
       http.serve(
         host,
         port,
