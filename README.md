@@ -222,6 +222,8 @@ around that code are only tested, for every rule below:
 - Filling accepts a plan exactly when its listed jobs would be accepted alone, and otherwise gives
   their refusal. It only adds jobs from the waiting ones that it's given, and if it adds any, the run
   is at most `fill_to_run`.
+- It's given the first 2,000 of the waiting jobs that were found, and `fill_cut_short` is true exactly
+  when more were found (src/sheets.stet). Finding the jobs that count is only tested.
 
 **Proved,** of the refusals:
 - The four faults above, and `no_slot_choice`, each get the status and code in the table of refusals,
@@ -268,7 +270,7 @@ around that code are only tested, for every rule below:
 **Also only tested:**
 - Plans: refusing a job that's listed twice, the order of the faults if there are open jobs, and which
   jobs `no_slot_choice` names.
-- Filling adds each job that it can, oldest first, and says when it was cut short.
+- Filling adds each job that it can, oldest first.
 - A preview changes nothing, and shows what saving would.
 - A correction is saved when it should be, keeps the job's id and place in line, changes no other job
   or sheet, and is used by every later plan.

@@ -274,6 +274,16 @@ fn work_out(edit tx: Tx, sheet: plans.Sheet, shares: Shares, fill_to_run: FillTo
     }
   }
 
+  // Filling is said to be cut short exactly when it wasn't given every job that was found.
+  claim if succeeds { (result.fill_cut_short is none) == (fill_to_run is none) }
+  claim before choices.fill(_, _, tried, _) {
+    any find_unlisted returned found { tried == found.first_items(2000) }
+  }
+
+  claim if succeeds {
+    every find_unlisted returned found { result.fill_cut_short == (found.size > 2000) }
+  }
+
   listed = find_entries(edit tx, shares)
   {
     longest_run = fill_to_run
