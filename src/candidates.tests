@@ -87,3 +87,17 @@ test "the pages have every candidate once, and none looks at over 2,000 jobs" {
     expect found == fitting and after < last <= after + 2000
   })
 }
+
+test "an empty sheet offers a job each number of slots that doesn't overrun it" {
+  with_shop(staff => {
+    empty = gang(staff.planner, 4, [], spoilage: 5)
+    expect empty.int_at("run_length") == 0 and empty.int_at("empty_slots") == 4
+
+    // Three slots would make 1,002 copies.
+    job = staff.job(1000, 0)
+    offered = staff.planner.get("/sheets/1/candidates")
+    expect job_ids(offered, "items") == [job]
+    expect offered.json_at("items.0.options")
+      == `[{"slots":1,"run_length":1053},{"slots":2,"run_length":527},{"slots":4,"run_length":264}]`
+  })
+}

@@ -68,3 +68,19 @@ test "when a limit is lowered just as a plan relies on it, only one of them is s
     expect (statuses[first], statuses[1 - first]) is (201, 409) | (422, 200)
   })
 }
+
+test "a change that's refused for its limit doesn't save its name either" {
+  with_shop(staff => {
+    job = staff.job(1000, 50)
+    _ = gang(staff.planner, 4, [(job, 2)], spoilage: 5)
+    expect shop.correct(staff.sales, job, 970).status() == 200
+
+    refused = staff.sales.patch("/customers/1", `{"name":"Apex","overrun_limit":29}`)
+    expect refused.status() == 409 and refused.text_at("code") == "over_limit"
+    expect shop.job_ids(refused) == [job]
+    expect staff.sales.get("/customers/1").body == `{"id":1,"name":"Acme","overrun_limit":50}`
+
+    renamed = staff.sales.patch("/customers/1", `{"name":"Apex"}`)
+    expect renamed.status() == 200 and renamed.body == `{"id":1,"name":"Apex","overrun_limit":50}`
+  })
+}

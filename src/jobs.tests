@@ -1,5 +1,6 @@
+import json
 import keys
-import server/scenarios { TestClient }
+import server/scenarios { Reply, TestClient }
 import ./shop { hire, order }
 
 with scenarios
@@ -61,5 +62,39 @@ test "a retry doesn't order twice, even if a reply is lost" {
     _ = simulate(only: [:lost_reply], () => order(retrying, 1, 500))
     expect order(retrying, 1, 500).status() == 201
     expect ann.get("/jobs").int_at("items.size") == 1
+  })
+}
+
+fn ids_in(page: Reply) -> List<Int> {
+  List.filled_by(page.int_at("items.size"), at => page.int_at("items.{at}.id"))
+}
+
+test "jobs are listed 100 at a time, oldest first, and a page's `next` outlasts its last job" {
+  with_customer(ann => {
+    ids = List.filled_by(101, _ => order(ann, 1, 500).int_at("id"))
+    first = ann.get("/jobs")
+    expect ids_in(first) == ids[..100]
+    last = ann.get("/jobs?after={first.text_at("next")}")
+    expect ids_in(last) == ids[100..] and not last.body.contains("next")
+
+    two = ann.get("/jobs?limit=2")
+    expect ids_in(two) == ids[..2]
+    expect ann.delete("/jobs/{ids[1]}").status() == 204
+    expect ids_in(ann.get("/jobs?limit=2&after={two.text_at("next")}")) == ids[2..4]
+
+    for limit in [0, 101] { expect ann.get("/jobs?limit={limit}").status() == 400 }
+  })
+}
+
+test "an order may have 32 inks, but not 33" {
+  with_customer(ann => {
+    for n in 4..=33 {
+      _ = shop.admin().post("/inks", json.object().put("name", "Ink {n}").finish())
+    }
+
+    inks = List.filled_by(33, at => at + 1)
+    expect order(ann, 1, 500, ink_ids: inks[..32]).status() == 201
+    refused = order(ann, 1, 500, ink_ids: inks)
+    expect refused.status() == 400 and refused.text_at("field") == "ink_ids"
   })
 }

@@ -89,3 +89,15 @@ test "a preview is never replayed under an idempotency key, and leaves the key f
     expect gang(planner, 4, [], fill_to_run: 100).status() == 201
   })
 }
+
+test "spoilage may have two decimals, but not three" {
+  with_shop(staff => {
+    job = staff.job(1000, 0)
+    shown = gang(staff.planner, 4, [(job, 2)], spoilage: 2.25, is_preview: true)
+    expect shown.int_at("run_length") == 512
+
+    sheet = `"paper_id":1,"ink_ids":[1,2],"slots":4,"jobs":[{"job_id":1,"slots":2}]`
+    refused = staff.planner.post("/sheets/preview", "\{{sheet},\"spoilage_percent\":2.255}")
+    expect refused.status() == 400 and refused.text_at("field") == "spoilage_percent"
+  })
+}
