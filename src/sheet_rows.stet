@@ -11,7 +11,6 @@ import ./plans { Job, Placement }
 import ./refusals { is_refusal }
 import ./runs { RunLength, Slots, Spoilage }
 
-// With an `Id`, a reply that shows the sheet is only repeated until the sheet is discarded.
 pub data SheetRow is Json, Row {
   id: Id<Sheets>,
   version: Int,

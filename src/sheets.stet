@@ -10,10 +10,11 @@ import ./access { Employee, Planner }
 import ./catalog { InkChoice }
 import ./choices { Entry, Plan }
 import ./fields { Paging }
-import ./plans { Job, Placement }
+import ./plans { Job }
 import ./refusals { is_refusal }
-import ./runs { RunLength, Slots, Spoilage }
+import ./runs { Slots, Spoilage }
 import ./sheet_rows { SheetRow }
+import ./sheet_views { Layout, Planned, SavedSheet }
 
 pub fn add_routes(edit router: http.Router<access.Token>) {
   router.read("GET /sheets", list_sheets)
@@ -33,44 +34,11 @@ pub fn add_routes(edit router: http.Router<access.Token>) {
 
 // ## Reading
 
-data JobOnSheet is Json { job_id: Int, slots: Slots, copies: Int, overrun: Int }
-
-// Only the reply to a request with `fill_to_run` has `fill_cut_short`.
-data SheetView is Json {
-  sheet: Flat<SheetRow>,
-  empty_slots: Int,
-  jobs: List<JobOnSheet>,
-  fill_cut_short: Bool?,
-}
-
-fn show_jobs(
-  placements: [Placement],
-  run_length: RunLength,
-  spoilage: Spoilage,
-) -> List<JobOnSheet> {
-  placements.sorted_by(placed => placed.job.id).map(placed => {
-    copies = runs.copies(run_length, spoilage, placed.slots)
-    JobOnSheet {
-      job_id: placed.job.id,
-      slots: placed.slots,
-      copies,
-      overrun: copies - placed.job.quantity,
-    }
-  })
-}
-
-fn view(edit tx: Tx, id: Int, fill_cut_short: Bool? = none) -> SheetView {
-  sheet = sheet_rows.find(edit tx, id)
-  jobs = show_jobs(sheet_rows.placements(edit tx, id), sheet.run_length, sheet.spoilage_percent)
-  empty_slots = sheet.slots - jobs.sum(job => job.slots)
-  SheetView { sheet: Flat(sheet), empty_slots, jobs, fill_cut_short }
-}
-
 fn list_sheets(_: Employee, paging: Paging) -> Page<SheetRow> {
   db.page<SheetRow>(access.sheets(), "id", paging.page())
 }
 
-fn show_sheet(_: Employee, edit tx: Tx, id: Int) -> SheetView { view(edit tx, id) }
+fn show_sheet(_: Employee, edit tx: Tx, id: Int) -> SavedSheet { sheet_views.saved(edit tx, id) }
 
 // ## Planning
 
@@ -90,7 +58,7 @@ data NewSheet is Json {
   fill_to_run: FillToRun?,
 }
 
-fn add_sheet(planner: Planner, edit tx: Tx, new: NewSheet) -> Created<SheetView> {
+fn add_sheet(planner: Planner, edit tx: Tx, new: NewSheet) -> Created<Planned<SavedSheet>> {
   claim before work_out(_, _, shares, _) { shares == new.jobs }
   claim every work_out failed e { fails e }
 
@@ -103,7 +71,7 @@ fn add_sheet(planner: Planner, edit tx: Tx, new: NewSheet) -> Created<SheetView>
 
   outcome = work_out(edit tx, added.sheet(), new.jobs, new.fill_to_run)
   save_plan(edit tx, planner, added.sheet(), outcome.plan)
-  Created(view(edit tx, added.id.value, outcome.fill_cut_short))
+  Created(outcome.shown_as(sheet_views.saved(edit tx, added.id.value)))
 }
 
 data NewPlan is Json {
@@ -114,7 +82,7 @@ data NewPlan is Json {
 }
 
 // Jobs that the new plan leaves out go back to waiting.
-fn replan(planner: Planner, edit tx: Tx, id: Int, new: NewPlan) -> SheetView {
+fn replan(planner: Planner, edit tx: Tx, id: Int, new: NewPlan) -> Planned<SavedSheet> {
   // A printed sheet is reported before a stale version, and both before a fault in the jobs.
   claim before check_version(sheet, seen) {
     sheet_rows.find_unprinted(_, id) returned sheet and seen == new.version
@@ -136,12 +104,12 @@ fn replan(planner: Planner, edit tx: Tx, id: Int, new: NewPlan) -> SheetView {
   outcome = work_out(edit tx, sheet, new.jobs, new.fill_to_run)
   release_jobs(edit tx, planner, id)
   save_plan(edit tx, planner, sheet, outcome.plan)
-  view(edit tx, id, outcome.fill_cut_short)
+  outcome.shown_as(sheet_views.saved(edit tx, id))
 }
 
 data Seen is Json { version: Int }
 
-fn mark_printed(planner: Planner, edit tx: Tx, id: Int, seen: Seen) -> SheetView {
+fn mark_printed(planner: Planner, edit tx: Tx, id: Int, seen: Seen) -> SavedSheet {
   claim before check_version(_, version) { version == seen.version }
 
   sheet = sheet_rows.find_unprinted(edit tx, id)
@@ -151,7 +119,7 @@ fn mark_printed(planner: Planner, edit tx: Tx, id: Int, seen: Seen) -> SheetView
   }
 
   tx.must_change("update {access.sheets_to_change(planner)} set is_printed = true where id = {id}")
-  view(edit tx, id)
+  sheet_views.saved(edit tx, id)
 }
 
 data SeenInQuery is http.Query { version: Int }
@@ -237,6 +205,10 @@ fn find_unlisted(edit tx: Tx, sheet: plans.Sheet, shares: Shares) -> List<Job> {
 // `fill_cut_short` is none unless the request asked for filling.
 data Outcome { plan: Plan, fill_cut_short: Bool? }
 
+fn Outcome.shown_as<View>(self, take view: View) -> Planned<View> {
+  Planned { sheet: Flat(view), fill_cut_short: @fill_cut_short }
+}
+
 // Returns the plan that a request comes to, or fails with its refusal. It only reads.
 fn work_out(edit tx: Tx, sheet: plans.Sheet, shares: Shares, fill_to_run: FillToRun?) -> Outcome {
   // An unknown job is reported before any other fault in the jobs.
@@ -319,42 +291,17 @@ fn save_plan(edit tx: Tx, planner: Planner, sheet: plans.Sheet, plan: Plan) {
 
 // ## Previewing
 
-// A SheetView, without the fields that only a saved sheet has.
-data Preview is Json {
-  paper_id: Int,
-  ink_ids: List<Int>,
-  slots: Slots,
-  spoilage_percent: Spoilage,
-  run_length: RunLength,
-  empty_slots: Int,
-  jobs: List<JobOnSheet>,
-  fill_cut_short: Bool?,
-}
-
-fn preview(sheet: plans.Sheet, outcome: Outcome) -> Preview {
-  Outcome { plan, fill_cut_short } = outcome
-  Preview {
-    paper_id: sheet.setup.paper_id,
-    ink_ids: sheet.setup.ink_ids,
-    slots: sheet.slots,
-    spoilage_percent: sheet.spoilage,
-    run_length: plan.run_length,
-    empty_slots: sheet.slots - plan.placements.sum(placed => placed.slots),
-    jobs: show_jobs(plan.placements, plan.run_length, sheet.spoilage),
-    fill_cut_short,
-  }
-}
-
-fn preview_sheet(_: Planner, edit tx: Tx, new: NewSheet) -> Preview {
+fn preview_sheet(_: Planner, edit tx: Tx, new: NewSheet) -> Planned<Layout> {
   claim before work_out(_, _, shares, _) { shares == new.jobs }
   claim every work_out failed e { fails e }
 
   setup = catalog.find_setup(edit tx, new.paper_id, new.ink_ids)
   sheet = plans.Sheet { id: none, setup, slots: new.slots, spoilage: new.spoilage_percent }
-  preview(sheet, work_out(edit tx, sheet, new.jobs, new.fill_to_run))
+  outcome = work_out(edit tx, sheet, new.jobs, new.fill_to_run)
+  outcome.shown_as(sheet_views.layout(sheet, outcome.plan))
 }
 
-fn preview_plan(_: Planner, edit tx: Tx, id: Int, new: NewPlan) -> Preview {
+fn preview_plan(_: Planner, edit tx: Tx, id: Int, new: NewPlan) -> Planned<Layout> {
   // Its refusals come in the same order as those of `replan`.
   claim before check_version(sheet, seen) {
     sheet_rows.find_unprinted(_, id) returned sheet and seen == new.version
@@ -371,5 +318,6 @@ fn preview_plan(_: Planner, edit tx: Tx, id: Int, new: NewPlan) -> Preview {
   current = sheet_rows.find_unprinted(edit tx, id)
   check_version(current, new.version)
   sheet = plans.Sheet { ..current.sheet(), spoilage: new.spoilage_percent }
-  preview(sheet, work_out(edit tx, sheet, new.jobs, new.fill_to_run))
+  outcome = work_out(edit tx, sheet, new.jobs, new.fill_to_run)
+  outcome.shown_as(sheet_views.layout(sheet, outcome.plan))
 }
