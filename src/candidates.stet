@@ -4,7 +4,8 @@ import server/db { Page, Tx }
 import server/http
 import server/verbs { Verbs }
 import ./access { Planner }
-import ./plans { Fit, Job }
+import ./job_rows
+import ./plans { Fit }
 import ./sheet_rows
 
 pub fn add_routes(edit router: http.Router<access.Token>) {
@@ -18,21 +19,18 @@ data Wanted is http.Query { after: Int = 0, limit: PageSize = 100 }
 
 data Candidate is Json { job_id: Int, quantity: Int, options: List<Fit> }
 
-// Whether a job fits is decided here and not in SQL, so a page stops after this many, full or not.
-const max_tried = 2000
-
 fn list_candidates(_: Planner, edit tx: Tx, id: Int, wanted: Wanted) -> Page<Candidate> {
   // However many jobs are waiting, a request only does so much work.
-  claim waiting_jobs.calls.size <= 1 and plans.Room.fits.calls.size <= 2000
+  claim job_rows.oldest_waiting.calls.size <= 1 and plans.Room.fits.calls.size <= 2000
 
   sheet = sheet_rows.find_unprinted(edit tx, id).sheet()
-  room = plans.room_on(sheet, sheet_rows.placements(edit tx, id))
+  room = plans.room_on(sheet, job_rows.placements(edit tx, id))
   var page = Page<Candidate> { items: [], next: none }
   if room.is_full() { return page }
 
-  waiting = waiting_jobs(edit tx, sheet, wanted.after)
+  waiting = job_rows.oldest_waiting(edit tx, sheet.setup, "id > {wanted.after}")
   var after = wanted.after
-  for job in waiting.first_items(max_tried) {
+  for job in waiting.jobs {
     options = room.fits(job)
     if not options.is_empty() {
       if page.items.size == wanted.limit { return Page { ..page, next: "{after}" } }
@@ -42,14 +40,6 @@ fn list_candidates(_: Planner, edit tx: Tx, id: Int, wanted: Wanted) -> Page<Can
     after = job.id
   }
 
-  if waiting.size > max_tried { page.next = "{after}" }
+  if waiting.has_more { page.next = "{after}" }
   page
-}
-
-// The next that match the sheet. It reads one more than a page tries, to tell whether any are left.
-fn waiting_jobs(edit tx: Tx, sheet: plans.Sheet, after: Int) -> List<Job> {
-  tx.all<Job>("""
-    select * from {sheet_rows.waiting_jobs(sheet.setup)}
-    where id > {after} order by id limit {max_tried + 1}
-    """)
 }

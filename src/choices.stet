@@ -95,8 +95,7 @@ spec fn describe(stretches: [Stretch], entries: [Entry], sheet: Sheet) -> Bool {
 }
 
 fn window_on(slots: Slots, job: Job, sheet: Sheet) -> Window {
-  demand = runs.Demand { quantity: job.quantity, overrun_limit: job.overrun_limit, slots }
-  runs.window(demand, sheet.spoilage)
+  runs.window(job.demand(slots), sheet.spoilage)
 }
 
 // The runs that suit this job, and for which it takes just this many slots.

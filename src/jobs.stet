@@ -10,6 +10,7 @@ import server/verbs { Verbs }
 import ./access { Employee, Jobs, Sales }
 import ./catalog { InkChoice }
 import ./fields { Name, Paging }
+import ./job_rows
 import ./plans { Placement }
 import ./refusals { is_refusal }
 import ./runs { Quantity }
@@ -91,7 +92,7 @@ fn correct_job(sales: Sales, edit tx: Tx, id: Int, correction: Correction) -> Jo
     every find_job returned found {
       if found.sheet_id is some(sheet_id) {
         any sheet_rows.find_unprinted(_, found_id) returned sheet {
-          found_id == sheet_id and any sheet_rows.placement(_, job_id) returned placed {
+          found_id == sheet_id and any job_rows.placement(_, job_id) returned placed {
             job_id == id and runs.suits(sheet.run_length, sheet.spoilage_percent, runs.Demand {
               ..placed.demand(),
               quantity,
@@ -117,7 +118,7 @@ fn correct_job(sales: Sales, edit tx: Tx, id: Int, correction: Correction) -> Jo
 
   if job.sheet_id is some(sheet_id) {
     sheet = sheet_rows.find_unprinted(edit tx, sheet_id)
-    check_quantity(sheet, sheet_rows.placement(edit tx, id), corrected.quantity)
+    check_quantity(sheet, job_rows.placement(edit tx, id), corrected.quantity)
   }
 
   access.save_correction(sales, edit tx, id, corrected.title, corrected.quantity)

@@ -20,12 +20,15 @@ pub data Job {
 
 pub Job is Row
 
+// What the job would ask of a run, if it had this many slots.
+pub fn Job.demand(self, slots: Slots) -> Demand {
+  Demand { quantity: @quantity, overrun_limit: @overrun_limit, slots }
+}
+
 pub data Placement { job: Job, slots: Slots }
 pub Placement is Row
 
-pub fn Placement.demand(self) -> Demand {
-  Demand { quantity: @job.quantity, overrun_limit: @job.overrun_limit, slots: @slots }
-}
+pub fn Placement.demand(self) -> Demand { @job.demand(@slots) }
 
 // Each list has the jobs at fault.
 pub type Refusal =
@@ -162,8 +165,7 @@ pub data Fit { slots: Slots, run_length: RunLength }
 pub Fit is Json
 
 fn Room.fit(self, job: Job, slots: Slots) -> Fit? {
-  demand = Demand { quantity: job.quantity, overrun_limit: job.overrun_limit, slots }
-  both = @window.overlap(runs.window(demand, @sheet.spoilage))
+  both = @window.overlap(runs.window(job.demand(slots), @sheet.spoilage))
   if both.is_empty() { none } else { Fit { slots, run_length: both.shortest } }
 }
 

@@ -1,13 +1,12 @@
-// Reads a sheet and its jobs from the database, in the form that plans.stet takes.
+// Reads a sheet from the database, in the form that plans.stet takes.
 import error
 import json { Json }
 import sql { Row }
 import server/db { Tx }
-import server/row
 import server/row_ids { Id }
 import ./access { Sheets }
 import ./catalog { Setup }
-import ./plans { Job, Placement }
+import ./plans
 import ./refusals { is_refusal }
 import ./runs { RunLength, Slots, Spoilage }
 
@@ -48,35 +47,4 @@ pub fn find_unprinted(edit tx: Tx, id: Int) -> SheetRow {
   }
 
   sheet
-}
-
-// Each job with its customer's overrun limit.
-pub fn jobs() -> sql.Rows<Job> {
-  """
-    select job.id, paper_id, ink_ids, quantity, overrun_limit, sheet_id
-    from {access.jobs()} join {access.customers()} on customer.id = job.customer_id
-    """
-}
-
-// The waiting jobs that have this paper and these inks.
-pub fn waiting_jobs(setup: Setup) -> sql.Rows<Job> {
-  jobs()
-    .where("sheet_id is null and paper_id = {setup.paper_id} and ink_ids = {setup.ink_ids}::int8[]")
-}
-
-pub fn placements(edit tx: Tx, sheet_id: Int) -> List<Placement> {
-  tx.all<Placement>("""
-    select job.*, overrun_limit
-    from {access.jobs()} join {access.customers()} on customer.id = job.customer_id
-    where sheet_id = {sheet_id} order by job.id
-    """)
-}
-
-// The job has to be on a sheet.
-pub fn placement(edit tx: Tx, job_id: Int) -> Placement {
-  row.required(tx.one<Placement>("""
-    select job.*, overrun_limit
-    from {access.jobs()} join {access.customers()} on customer.id = job.customer_id
-    where job.id = {job_id} and sheet_id is not null
-    """))
 }

@@ -5,6 +5,7 @@ import server/db { Tx }
 import server/row_ids { Id }
 import ./access { Sheets }
 import ./choices { Plan }
+import ./job_rows
 import ./plans { Sheet }
 import ./runs { RunLength, Slots, Spoilage }
 import ./sheet_rows
@@ -55,7 +56,7 @@ pub fn layout(sheet: Sheet, plan: Plan) -> Layout {
 // The sheet as the database now has it.
 pub fn saved(edit tx: Tx, id: Int) -> SavedSheet {
   row = sheet_rows.find(edit tx, id)
-  plan = Plan { placements: sheet_rows.placements(edit tx, id), run_length: row.run_length }
+  plan = Plan { placements: job_rows.placements(edit tx, id), run_length: row.run_length }
   SavedSheet {
     id: row.id,
     version: row.version,

@@ -10,6 +10,7 @@ import ./access { Employee, Planner }
 import ./catalog { InkChoice }
 import ./choices { Entry, Plan }
 import ./fields { Paging }
+import ./job_rows
 import ./plans { Job }
 import ./refusals { is_refusal }
 import ./runs { Slots, Spoilage }
@@ -164,7 +165,7 @@ fn find_entries(edit tx: Tx, shares: Shares) -> List<Entry> {
     fail error.with_field(error.bad_request("A job is listed twice."), "jobs")
   }
 
-  pair_up(shares, tx.all<Job>("select * from {sheet_rows.jobs()} where id = any({ids})"))
+  pair_up(shares, job_rows.find_all(edit tx, ids))
 }
 
 // Gives each share its job, from those that were found.
@@ -189,17 +190,6 @@ fn pair_up(shares: Shares, found: [Job]) -> List<Entry> {
   }
 
   shares.map(share => Entry { job: jobs[share.job_id], slots: share.slots })
-}
-
-// Filling tries this many waiting jobs at most.
-const max_tried = 2000
-
-// The jobs that filling tries, oldest first, and one more to tell whether any are left.
-fn find_unlisted(edit tx: Tx, sheet: plans.Sheet, shares: Shares) -> List<Job> {
-  tx.all<Job>("""
-    select * from {sheet_rows.waiting_jobs(sheet.setup)}
-    where id <> all({shares.map(share => share.job_id)}) order by id limit {max_tried + 1}
-    """)
 }
 
 // `fill_cut_short` is none unless the request asked for filling.
@@ -231,7 +221,7 @@ fn work_out(edit tx: Tx, sheet: plans.Sheet, shares: Shares, fill_to_run: FillTo
   }
 
   claim if fails {
-    find_entries failed _ or find_unlisted failed _ or choices.decide failed _
+    find_entries failed _ or job_rows.oldest_waiting failed _ or choices.decide failed _
   }
 
   claim if succeeds {
@@ -249,11 +239,11 @@ fn work_out(edit tx: Tx, sheet: plans.Sheet, shares: Shares, fill_to_run: FillTo
   // Filling is said to be cut short exactly when it wasn't given every job that was found.
   claim if succeeds { (result.fill_cut_short is none) == (fill_to_run is none) }
   claim before choices.fill(_, _, tried, _) {
-    any find_unlisted returned found { tried == found.first_items(2000) }
+    any job_rows.oldest_waiting returned waiting { tried == waiting.jobs }
   }
 
   claim if succeeds {
-    every find_unlisted returned found { result.fill_cut_short == (found.size > 2000) }
+    every job_rows.oldest_waiting returned waiting { result.fill_cut_short == waiting.has_more }
   }
 
   listed = find_entries(edit tx, shares)
@@ -261,10 +251,11 @@ fn work_out(edit tx: Tx, sheet: plans.Sheet, shares: Shares, fill_to_run: FillTo
     longest_run = fill_to_run
       else return Outcome { plan: choices.decide(sheet, listed), fill_cut_short: none }
 
-    waiting = find_unlisted(edit tx, sheet, shares)
+    listed_ids = shares.map(share => share.job_id)
+    waiting = job_rows.oldest_waiting(edit tx, sheet.setup, "id <> all({listed_ids})")
     Outcome {
-      plan: choices.fill(sheet, listed, waiting.first_items(max_tried), longest_run),
-      fill_cut_short: waiting.size > max_tried,
+      plan: choices.fill(sheet, listed, waiting.jobs, longest_run),
+      fill_cut_short: waiting.has_more,
     }
   } catch plans.Refusal(refusal) {
     fail refusals.of_plan(refusal, sheet)
