@@ -1,6 +1,5 @@
 // Planners put jobs on sheets. Saving a plan commits its jobs to that sheet.
 import error
-import format { Flat }
 import json { Json }
 import server/db { Page, Tx }
 import server/http { Created }
@@ -8,10 +7,10 @@ import server/row
 import server/verbs { Verbs }
 import ./access { Employee, Planner }
 import ./catalog { InkChoice }
-import ./choices { Entry, Plan }
+import ./choices { Plan }
 import ./fields { Paging }
-import ./job_rows
-import ./plans { Job }
+import ./planning { FillToRun, Shares, work_out }
+import ./plans
 import ./refusals { is_refusal }
 import ./runs { Slots, Spoilage }
 import ./sheet_rows { SheetRow }
@@ -22,11 +21,11 @@ pub fn add_routes(edit router: http.Router<access.Token>) {
   router.query("GET /sheets/:id", show_sheet)
 
   // Filling around 1,000 open jobs takes more than the usual 250 ms.
-  router.with(http.Options { cpu: 3s }, planning => {
-    planning.change("POST /sheets", add_sheet)
-    planning.change("PUT /sheets/:id/plan", replan)
-    planning.query("POST /sheets/preview", preview_sheet)
-    planning.query("POST /sheets/:id/preview", preview_plan)
+  router.with(http.Options { cpu: 3s }, group => {
+    group.change("POST /sheets", add_sheet)
+    group.change("PUT /sheets/:id/plan", replan)
+    group.query("POST /sheets/preview", preview_sheet)
+    group.query("POST /sheets/:id/preview", preview_plan)
   })
 
   router.change("POST /sheets/:id/print", mark_printed)
@@ -42,13 +41,6 @@ fn list_sheets(_: Employee, paging: Paging) -> Page<SheetRow> {
 fn show_sheet(_: Employee, edit tx: Tx, id: Int) -> SavedSheet { sheet_views.saved(edit tx, id) }
 
 // ## Planning
-
-// A job without `slots` is open, and the service chooses them.
-data Share is Json { job_id: Int, slots: Slots? }
-type Shares = List<Share> where it.size <= 1000
-
-// The longest run that a planner will accept to get waiting jobs on as well.
-type FillToRun = Int where 1 <= it <= 1_000_000_000
 
 data NewSheet is Json {
   paper_id: Int,
@@ -90,7 +82,7 @@ fn replan(planner: Planner, edit tx: Tx, id: Int, new: NewPlan) -> Planned<Saved
   }
 
   claim before work_out(_, _, shares, _) { check_version returned _ and shares == new.jobs }
-  claim before pair_up(_, _) { check_version returned _ }
+  claim before planning.pair_up(_, _) { check_version returned _ }
 
   // Whichever of them refuses, that's the reply.
   claim every sheet_rows.find_unprinted failed e { fails e }
@@ -155,111 +147,6 @@ fn release_jobs(edit tx: Tx, planner: Planner, sheet_id: Int) {
     update {access.jobs_to_place(planner)} set sheet_id = null, slots = null
     where sheet_id = {sheet_id}
     """)
-}
-
-fn find_entries(edit tx: Tx, shares: Shares) -> List<Entry> {
-  claim if succeeds { pair_up(shares, _) returned result }
-
-  ids = shares.map(share => share.job_id)
-  if Set.of(ids).size < ids.size {
-    fail error.with_field(error.bad_request("A job is listed twice."), "jobs")
-  }
-
-  pair_up(shares, job_rows.find_all(edit tx, ids))
-}
-
-// Gives each share its job, from those that were found.
-fn pair_up(shares: Shares, found: [Job]) -> List<Entry> {
-  spec unknown = shares.map(share => share.job_id).filter(id => not found.any(job => job.id == id))
-  claim never panics
-  claim succeeds == unknown.is_empty()
-  claim if fails error.Error(e) {
-    is_refusal(e, 400, "unknown_job") and refusals.names(e, unknown)
-  }
-
-  claim if succeeds {
-    result.size == shares.size and every at, entry in result {
-      found.has(entry.job) and entry.job.id == shares[at].job_id and entry.slots == shares[at].slots
-    }
-  }
-
-  jobs = Map.of(found, job => (job.id, job))
-  missing = shares.map(share => share.job_id).filter(id => not jobs.has(id))
-  if not missing.is_empty() {
-    fail refusals.naming(error.bad_request("These jobs don't exist.", code: "unknown_job"), missing)
-  }
-
-  shares.map(share => Entry { job: jobs[share.job_id], slots: share.slots })
-}
-
-// `fill_cut_short` is none unless the request asked for filling.
-data Outcome { plan: Plan, fill_cut_short: Bool? }
-
-fn Outcome.shown_as<View>(self, take view: View) -> Planned<View> {
-  Planned { sheet: Flat(view), fill_cut_short: @fill_cut_short }
-}
-
-// Returns the plan that a request comes to, or fails with its refusal. It only reads.
-fn work_out(edit tx: Tx, sheet: plans.Sheet, shares: Shares, fill_to_run: FillToRun?) -> Outcome {
-  // An unknown job is reported before any other fault in the jobs.
-  claim before choices.decide(judged, entries) {
-    judged == sheet and (fill_to_run is not none or find_entries(_, shares) returned entries)
-  }
-
-  claim before choices.fill(filled, entries, _, longest_run) {
-    filled == sheet and find_entries(_, shares) returned entries and fill_to_run == longest_run
-  }
-
-  claim every pair_up failed e { fails e }
-  claim every choices.decide failed refusal {
-    fails error.Error(e) and e == refusals.of_plan(refusal, sheet)
-  }
-
-  // Choosing and filling pass on the rules' own refusal, so it's the one in the reply.
-  claim every plans.run_length failed refusal {
-    fails error.Error(e) and e == refusals.of_plan(refusal, sheet)
-  }
-
-  claim if fails {
-    find_entries failed _ or job_rows.oldest_waiting failed _ or choices.decide failed _
-  }
-
-  claim if succeeds {
-    plans.run_length(sheet, result.plan.placements) returned result.plan.run_length
-  }
-
-  claim if succeeds {
-    if fill_to_run is none {
-      choices.decide returned result.plan
-    } else {
-      choices.fill returned result.plan
-    }
-  }
-
-  // Filling is said to be cut short exactly when it wasn't given every job that was found.
-  claim if succeeds { (result.fill_cut_short is none) == (fill_to_run is none) }
-  claim before choices.fill(_, _, tried, _) {
-    any job_rows.oldest_waiting returned waiting { tried == waiting.jobs }
-  }
-
-  claim if succeeds {
-    every job_rows.oldest_waiting returned waiting { result.fill_cut_short == waiting.has_more }
-  }
-
-  listed = find_entries(edit tx, shares)
-  {
-    longest_run = fill_to_run
-      else return Outcome { plan: choices.decide(sheet, listed), fill_cut_short: none }
-
-    listed_ids = shares.map(share => share.job_id)
-    waiting = job_rows.oldest_waiting(edit tx, sheet.setup, "id <> all({listed_ids})")
-    Outcome {
-      plan: choices.fill(sheet, listed, waiting.jobs, longest_run),
-      fill_cut_short: waiting.has_more,
-    }
-  } catch plans.Refusal(refusal) {
-    fail refusals.of_plan(refusal, sheet)
-  }
 }
 
 // Puts the jobs on the sheet and sets its run length. Transactions are serializable, so of two
