@@ -18,8 +18,10 @@ import ./customers
 import ./database
 import ./health
 import ./jobs
+import ./planning
 import ./plans
 import ./refusals
+import ./sheet_changes
 import ./sheet_rows
 import ./sheets
 
@@ -30,9 +32,9 @@ claim before tables.Shared.rows() inside http.run_route { access.check_token ret
 claim before access.accounts(_) inside http.run_route { access.check_token returned _ }
 
 // Jobs are only put on a sheet by a plan that was accepted in the same transaction, with its run.
-claim never uses access.jobs_to_place except [sheets.save_plan, sheets.release_jobs]
+claim never uses access.jobs_to_place except [sheet_changes.save_plan, sheet_changes.release_jobs]
 
-claim before sheets.save_plan(_, _, sheet, plan) inside db.change {
+claim before sheet_changes.save_plan(_, _, sheet, plan) inside db.change {
   any plans.run_length(judged, placements) returned run_length {
     judged == sheet and placements == plan.placements and run_length == plan.run_length
   }
@@ -46,19 +48,26 @@ claim never uses access.save_correction except [jobs.correct_job]
 claim never uses access.sheets_to_add except [sheets.add_sheet]
 
 claim before access.sheets_to_change(_) inside db.change {
-  access.sheets_to_add called
-    or any sheets.check_version(sheet, _) returned _ { sheet_rows.find_unprinted returned sheet }
+  access.sheets_to_add called or any sheet_rows.check_version(sheet, _) returned _ {
+    sheet_rows.find_unprinted returned sheet
+  }
 }
 
 claim before access.jobs_to_place(_) inside db.change {
-  access.sheets_to_add called
-    or any sheets.check_version(sheet, _) returned _ { sheet_rows.find_unprinted returned sheet }
+  access.sheets_to_add called or any sheet_rows.check_version(sheet, _) returned _ {
+    sheet_rows.find_unprinted returned sheet
+  }
 }
 
+// A plan's jobs are only looked up as it's worked out, so a route's own checks come before that.
+claim never uses planning.pair_up except [planning.work_out]
+
 // A new plan makes a new version, so nobody can print or replace a plan that they haven't seen.
-claim before sheets.save_plan(_, _, sheet, _) inside db.change {
-  access.sheets_to_add called or any sheets.start_next_version(_, _, current, _) returned _ {
-    current.id.value == sheet.id and sheet_rows.find_unprinted returned current
+claim before sheet_changes.save_plan(_, _, sheet, _) inside db.change {
+  access.sheets_to_add called or any sheet_changes.start_next_version(_, _, current) returned _ {
+    current.id.value == sheet.id
+      and sheet_rows.find_unprinted returned current
+      and sheet_rows.check_version(current, _) returned _
   }
 }
 

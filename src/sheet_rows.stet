@@ -48,3 +48,31 @@ pub fn find_unprinted(edit tx: Tx, id: Int) -> SheetRow {
 
   sheet
 }
+
+// Every change to a sheet starts here, and so does the preview of one. A planner says which version
+// they saw, so that they can't undo another's work without knowing.
+pub fn find_as_seen(edit tx: Tx, id: Int, seen: Int) -> SheetRow {
+  // A printed sheet is reported before a stale version.
+  claim before check_version(sheet, version) {
+    find_unprinted(_, id) returned sheet and version == seen
+  }
+
+  claim if succeeds { check_version(result, seen) returned _ }
+
+  // Whichever of them refuses, that's the failure.
+  claim every find_unprinted failed e { fails e }
+  claim every check_version failed e { fails e }
+
+  sheet = find_unprinted(edit tx, id)
+  check_version(sheet, seen)
+  sheet
+}
+
+fn check_version(sheet: SheetRow, seen: Int) {
+  claim succeeds == (seen == sheet.version)
+  claim if fails error.Error(e) { is_refusal(e, 409, "stale_version") }
+
+  if seen != sheet.version {
+    fail error.conflict("The sheet is at version {sheet.version}.", code: "stale_version")
+  }
+}
