@@ -291,7 +291,7 @@ around that code are only tested, for every rule below:
   also run in other orders, under simulated faults and on two real servers.
 - Call every route as every role, also while the token is revoked or replaced, and race admins who
   end each other's tokens. Each route is also called while the database is down.
-- Compare which tokens work with a plain model of the chains (src/tokens.tests), after generated
+- Compare which tokens work with a plain model of the chains (src/token_model.tests), after generated
   requests, after two at once, and on two copies as ADMIN_TOKEN is changed. Compare generated names
   with the rule above. On two real servers, issue tokens while their chain is ended, and send eight
   look-alike names at once. Then search a dump for ADMIN_TOKEN (test/admins.py, which needs pg_dump).

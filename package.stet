@@ -11,7 +11,8 @@ limits src/main.stet
   // One file says which rows a statement can reach.
   only src/access may use server/tables
   nobody may use db.unchecked
-  only src/main may use src/access.seal_old_tokens
+  only src/tokens may use src/access.token_owner, src/access.accounts_to_seal
+  only src/main may use src/tokens.seal_old_tokens
 
   // A route takes one of that file's callers, which check that the token hasn't ended.
   only src/access may use http.SignedIn.admit, http.Staff.admit, http.MaybeStaff.admit

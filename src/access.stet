@@ -3,15 +3,13 @@
 
 import error
 import json { Json }
-import sha256
 import sql { Row }
-import server/auth
 import server/db { Tx }
 import server/http { SignedIn, Staff }
 import server/row_ids { Id }
 import server/tables
 import server/verbs
-import ./admin_token { AdminToken }
+import ./tokens { Token, TokenOwner }
 
 // ## Callers
 
@@ -20,54 +18,8 @@ pub type Role = sales | planner | admin
 pub Role is Json
 pub Role is Row
 
-// The token that a request came with. `hash` is none for ADMIN_TOKEN, which isn't stored. `root` is
-// the ADMIN_TOKEN that its chain began with.
-pub type Token {
-  pub readonly account_id: Int,
-  pub readonly hash: [u8; 32]?,
-  pub readonly root: AdminToken,
-}
-
-// The first migration adds this account.
-pub const admin_id = 1
-
-// A stored token's seal says which ADMIN_TOKEN its chain began with. It covers the token's own hash
-// too, so one that an older build puts in the same row doesn't inherit it.
-pub fn seal(root: AdminToken, hash: [u8; 32]) -> [u8; 32] {
-  sha256.sha256(concat([root.hash, hash]))
-}
-
-// A migration leaves an empty seal on each token from before there were any. The first start after
-// that fills them all in, as `seal` would, so a later start finds none.
-pub fn seal_old_tokens(root: AdminToken) {
-  db.transaction(tx => tx.execute("""
-    update {Accounts.whole().shared()} set token_seal = sha256({root.hash} || token_hash)
-    where token_seal = ''
-    """))
-}
-
-data TokenOwner is Row { id: Int, role: Role, token_seal: List<u8>? }
-
-// The first admin's token is a setting. Every other is stored, as its hash.
-pub fn sign_in(request: http.SignInRequest, root: AdminToken) -> auth.SignIn<Token> {
-  auth.by_hash_with_id(
-    request.bearer(),
-    hash => {
-      if sha256.constant_time_eq(hash, root.hash) {
-        return :found(Token { account_id: admin_id, hash: none, root }, Int(Role.admin))
-      }
-
-      owner = Accounts.whole().find_by_token<TokenOwner>("token_hash", hash) else return :unknown
-      stored = owner.token_seal else return :unknown
-      if not sha256.constant_time_eq(stored, seal(root, hash)) { return :unknown }
-      :found(Token { account_id: owner.id, hash, root }, Int(owner.role))
-    },
-    token => "{token.account_id}",
-  )
-}
-
-// `sign_in` runs as a request's headers arrive, and the token may end before its handler starts. So
-// each caller below looks again, in the handler's own transaction if it has one.
+// `tokens.sign_in` runs as a request's headers arrive, and the token may end before its handler
+// starts. So each caller below looks again, in the handler's own transaction if it has one.
 fn check_token(edit tx: Tx, by: SignedIn<Token>) {
   hash = by.id.hash else return
   own = Accounts.readable(by.owner())
@@ -152,6 +104,13 @@ pub fn accounts(admin: Admin) -> sql.Writable<Accounts, sql.Everyone> {
   Accounts.whole().for_staff(admin.staff)
 }
 
+// Signing in and upgrading have no caller. package.stet keeps these two to tokens.stet.
+pub fn token_owner(hash: [u8; 32]) -> TokenOwner? {
+  Accounts.whole().find_by_token<TokenOwner>("token_hash", hash)
+}
+
+pub fn accounts_to_seal() -> sql.Writable<Accounts, sql.Everyone> { Accounts.whole().shared() }
+
 pub type Papers {}
 Papers is tables.Shared { name = "paper" }
 
@@ -224,5 +183,8 @@ pub Sheets is row_ids.Table {
 }
 
 pub fn sheets() -> sql.Rows<Sheets> { Sheets.rows().read_only() }
+
+// These two give the same rows, but have to stay apart. The claims in main.stet tell by which one a
+// transaction called whether it added its sheet, or had to check an existing one first.
 pub fn sheets_to_add(_: Planner) -> sql.Writable<Sheets, sql.Everyone> { Sheets.rows() }
 pub fn sheets_to_change(_: Planner) -> sql.Writable<Sheets, sql.Everyone> { Sheets.rows() }

@@ -7,8 +7,9 @@ import ./access { Planner }
 import ./job_rows
 import ./plans { Fit }
 import ./sheet_rows
+import ./tokens
 
-pub fn add_routes(edit router: http.Router<access.Token>) {
+pub fn add_routes(edit router: http.Router<tokens.Token>) {
   router.query("GET /sheets/:id/candidates", list_candidates)
 }
 

@@ -9,8 +9,9 @@ import server/row_ids { Id }
 import server/verbs { Verbs }
 import ./access { Admin, Employee, Inks, Papers }
 import ./fields { Name, Paging }
+import ./tokens
 
-pub fn add_routes(edit router: http.Router<access.Token>) {
+pub fn add_routes(edit router: http.Router<tokens.Token>) {
   router.read("GET /papers", list_papers)
   router.change("POST /papers", add_paper)
   router.read("GET /inks", list_inks)

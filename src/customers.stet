@@ -11,8 +11,9 @@ import ./access { Customers, Employee, Sales }
 import ./fields { Name, Paging }
 import ./refusals
 import ./runs { OverrunLimit, Quantity, RunLength, Slots, Spoilage }
+import ./tokens
 
-pub fn add_routes(edit router: http.Router<access.Token>) {
+pub fn add_routes(edit router: http.Router<tokens.Token>) {
   router.read("GET /customers", list_customers)
   router.query("GET /customers/:id", show_customer)
   router.change("POST /customers", add_customer)

@@ -187,7 +187,7 @@ pub Migrations is db.Schema {
         create unique index ink_by_name_key on ink ({name_key}) where not is_old_look_alike
         """,
     ),
-    // See `access.seal`. An older build would accept a token whatever ADMIN_TOKEN it began with.
+    // See tokens.stet. An older build would accept a token whatever ADMIN_TOKEN it began with.
     db.step(
       "add_account_token_seal",
       """

@@ -15,8 +15,9 @@ import ./plans { Placement }
 import ./refusals { is_refusal }
 import ./runs { Quantity }
 import ./sheet_rows { SheetRow }
+import ./tokens
 
-pub fn add_routes(edit router: http.Router<access.Token>) {
+pub fn add_routes(edit router: http.Router<tokens.Token>) {
   router.read("GET /jobs", list_jobs)
   router.query("GET /jobs/:id", show_job)
   router.change("POST /jobs", add_job)

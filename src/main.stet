@@ -1,6 +1,6 @@
 // Plans gang runs: several customers' print jobs side by side on one press sheet. Any number of
-// copies of this server can share the database. database.stet has the tables, and access.stet says
-// who may do what. NOTES.md lists the rules that must always hold.
+// copies of this server can share the database. database.stet has the tables, tokens.stet signs
+// callers in, and access.stet says who may do what. NOTES.md lists the rules that must always hold.
 
 import cores
 import settings
@@ -24,6 +24,7 @@ import ./refusals
 import ./sheet_changes
 import ./sheet_rows
 import ./sheets
+import ./tokens
 
 // These hold for every route, including any that's added later.
 
@@ -71,7 +72,7 @@ claim before sheet_changes.save_plan(_, _, sheet, _) inside db.change {
   }
 }
 
-fn add_routes(edit router: http.Router<access.Token>) {
+fn add_routes(edit router: http.Router<tokens.Token>) {
   // Nobody gets in without a token.
   claim before http.Router.adds(_, route, _) {
     route.entry is :credential | :staff or route.text == "GET /healthz"
@@ -103,7 +104,7 @@ pub fn main() {
   // handler has checked is still true when it commits.
   var opened = db.open_from_settings(db.all_serializable())
   opened.migrate<database.Migrations>()
-  with Db = opened { access.seal_old_tokens(root) }
+  with Db = opened { tokens.seal_old_tokens(root) }
 
   // The health check needs the database's address, to open a connection of its own.
   for_health = settings.give(opened.for_background())
@@ -115,7 +116,7 @@ pub fn main() {
         host,
         port,
         http_config,
-        request => access.sign_in(request, root),
+        request => tokens.sign_in(request, root),
         refusals.respond,
         add_routes,
       )

@@ -14,8 +14,9 @@ import ./runs { Slots, Spoilage }
 import ./sheet_changes
 import ./sheet_rows { SheetRow, find_as_seen }
 import ./sheet_views { Layout, Planned, SavedSheet }
+import ./tokens
 
-pub fn add_routes(edit router: http.Router<access.Token>) {
+pub fn add_routes(edit router: http.Router<tokens.Token>) {
   router.read("GET /sheets", list_sheets)
   router.query("GET /sheets/:id", show_sheet)
 
