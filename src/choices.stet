@@ -1,4 +1,6 @@
-// Finds the runs that work for a set of jobs, when some of their slots are left to the service.
+// Decides every plan, whether it's saved or previewed. `decide` chooses the slots of any open jobs,
+// and has plans.stet judge the result. `fill` does the same, and then adds waiting jobs. The code
+// before those two finds the runs that work when some slots are left to the service.
 //
 // At any one run, the best choice for an open job is the fewest slots that cover its order, since
 // more would only add to its overrun and take up room. So there's no need to search the choices.
@@ -218,8 +220,9 @@ fn combine(first: [Stretch], second: [Stretch], sheet: Sheet) -> List<Stretch> {
   both
 }
 
+// Combining with one more job's stretches gives the stretches for all of them.
 proof fn one_more_job(stretches: [Stretch], entries: [Entry], entry: Entry, sheet: Sheet) {
-  require stretches.size <= 1 << 48, describe(stretches, entries, sheet)
+  require describe(stretches, entries, sheet)
   claim describe(combine(stretches, entry.stretches(sheet), sheet), entries + [entry], sheet)
 }
 
@@ -266,9 +269,9 @@ fn best(sheet: Sheet, entries: [Entry]) -> List<Placement>? {
   placements
 }
 
-// The jobs to name when no choice works. From last to first, each is dropped if no choice works for
+// The jobs that `no_slot_choice` names. From last to first, each is dropped if no choice works for
 // those that would remain.
-fn in_conflict(sheet: Sheet, entries: [Entry]) -> List<Entry> {
+fn no_slot_choice_jobs(sheet: Sheet, entries: [Entry]) -> List<Entry> {
   // For each job, the stretches for all of those before it.
   var earlier = List<List<Stretch>>(), so_far = stretches_for(sheet, [])
   for entry in entries {
@@ -286,6 +289,8 @@ fn in_conflict(sheet: Sheet, entries: [Entry]) -> List<Entry> {
 
   kept
 }
+
+// ## Deciding a plan
 
 // An accepted plan, in which every job has its slots.
 pub data Plan { placements: List<Placement>, run_length: RunLength }
@@ -340,8 +345,9 @@ pub fn decide(sheet: Sheet, entries: [Entry]) -> Plan {
   var placements = entries.map(entry => Placement { job: entry.job, slots: entry.slots else 1 })
   if entries.any(entry => entry.slots is none) {
     plans.check_sharing(sheet, placements)
-    placements = best(sheet, entries)
-      else fail Refusal.no_slot_choice(in_conflict(sheet, entries).map(entry => entry.job.id))
+    placements = best(sheet, entries) else fail Refusal.no_slot_choice(
+      no_slot_choice_jobs(sheet, entries).map(entry => entry.job.id)
+    )
   }
 
   run_length = plans.run_length(sheet, placements)

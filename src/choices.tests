@@ -38,7 +38,7 @@ test "the smallest and the largest orders, at the worst spoilage" {
 test "jobs whose own slots conflict are named without the open one" {
   entries = entries_of([(100, 900, none), (100, 0, 1), (200, 0, 1)])
   expect best(sheet_of(8), entries) is none
-  expect ids(in_conflict(sheet_of(8), entries)) == [2, 3]
+  expect ids(no_slot_choice_jobs(sheet_of(8), entries)) == [2, 3]
 }
 
 // ## Against a search of every choice
@@ -82,7 +82,7 @@ test "the best choice is the one that a search finds" (
   expect best_slots(sheet, entries) == search(sheet, entries).map(found => found.1)
 }
 
-test "the jobs in conflict are those that a search leaves" (
+test "the jobs that no_slot_choice names are those that a search leaves" (
   orders: Orders,
   width: Width,
   spoilage: Spoilage,
@@ -94,7 +94,7 @@ test "the jobs in conflict are those that a search leaves" (
     if search(sheet, others) is none { left = others }
   }
 
-  expect in_conflict(sheet, entries) == left
+  expect no_slot_choice_jobs(sheet, entries) == left
 }
 
 test "filling adds the jobs that a search would" (

@@ -1,4 +1,5 @@
-// Whether a set of jobs may share a sheet, and for how long a run.
+// Whether a set of jobs may share a sheet, for how long a run, and which other jobs could join
+// them. choices.stet has chosen any open slots by then.
 must not panic
 
 import json { Json }
@@ -115,7 +116,7 @@ pub fn run_length(sheet: Sheet, placements: [Placement]) -> RunLength {
   proof runs.some_job_is_to_blame(placements.map(placed => placed.demand()), sheet.spoilage)
   check_sharing(sheet, placements)
   runs.run_length(placements.map(placed => placed.demand()), sheet.spoilage)
-    else fail Refusal.no_run_length(in_conflict(placements, sheet.spoilage))
+    else fail Refusal.no_run_length(no_run_length_jobs(placements, sheet.spoilage))
 }
 
 // Fails with a Refusal if these jobs can't share this sheet, whatever the run.
@@ -131,7 +132,9 @@ pub fn check_sharing(sheet: Sheet, placements: [Placement]) {
   if placements.sum(placed => placed.slots) > sheet.slots { fail Refusal.too_many_slots }
 }
 
-fn in_conflict(placements: [Placement], spoilage: Spoilage) -> List<Placement> {
+// The jobs that `no_run_length` names: each that no run suits even alone, and each that can't share
+// a run with one of the rest.
+fn no_run_length_jobs(placements: [Placement], spoilage: Spoilage) -> List<Placement> {
   claim result == conflicting(placements, spoilage)
 
   is_named = runs.conflicts(placements.map(placed => placed.demand()), spoilage)
@@ -143,7 +146,7 @@ fn in_conflict(placements: [Placement], spoilage: Spoilage) -> List<Placement> {
   named
 }
 
-// ## Filling empty slots
+// ## Candidates for the empty slots
 
 // What a sheet's jobs leave for another: some slots, and the run lengths that suit them all.
 pub type Room { sheet: Sheet, empty_slots: Int, window: runs.Window } where empty_slots <= 1000
