@@ -25,17 +25,17 @@ fn set_up_team(name: Str) -> Customer {
   )
   customer_id = shop.add_customer(sales, 20)
   jobs = List.filled_by(4, _ => order(sales, customer_id, 100).int_at("id"))
-  _ = gang(planner, 4, [(jobs[0], 1), (jobs[1], none)], fill_to_run: 100, is_preview: true)
+  _ = gang(4, [(jobs[0], 1), (jobs[1], none)], fill_to_run: 100).preview(planner)
 
   // These runs are longer than `fill_to_run`, so the other jobs are left waiting.
-  printed = gang(planner, 4, [(jobs[0], 1)], fill_to_run: 99).int_at("id")
+  printed = gang(4, [(jobs[0], 1)], fill_to_run: 99).save(planner).int_at("id")
   _ = shop.print(planner, printed, 1)
-  open = gang(planner, 4, []).int_at("id")
-  _ = shop.regang(planner, open, 1, [(jobs[1], 1)], fill_to_run: 100, is_preview: true)
-  _ = shop.regang(planner, open, 1, [(jobs[1], 1)], spoilage: 5, fill_to_run: 99)
+  open = gang(4, []).save(planner).int_at("id")
+  _ = shop.regang(open, 1, [(jobs[1], 1)], fill_to_run: 100).preview(planner)
+  _ = shop.regang(open, 1, [(jobs[1], 1)], spoilage: 5, fill_to_run: 99).save(planner)
   _ = shop.correct(sales, jobs[1], 90)
   _ = planner.get("/sheets/{open}/candidates")
-  _ = planner.delete("/sheets/{gang(planner, 4, [(jobs[2], 1)]).int_at("id")}?version=1")
+  _ = planner.delete("/sheets/{gang(4, [(jobs[2], 1)]).save(planner).int_at("id")}?version=1")
 
   Customer {
     people: [boss, sales, planner],
@@ -66,8 +66,8 @@ test "no request breaks a rule of the database, or gets a 500" (seed: request_se
 
 test "a sales route can't put a job on a sheet, or take it off" {
   shop.with_shop(staff => {
-    (placed, waiting) = (staff.job(100, 0), staff.job(100, 0))
-    _ = gang(staff.planner, 2, [(placed, 1)])
+    (placed, waiting) = (staff.add_job(100, 0), staff.add_job(100, 0))
+    _ = gang(2, [(placed, 1)]).save(staff.planner)
     jobs = jobs_to_order(Sales {})
     with db.Pool = db.new_pool(), Db = test_db.of_scene() {
       expect db.transaction(

@@ -168,12 +168,12 @@ fn issue(issuer: TestClient, account_id: Int) -> TestClient {
 test "revoking a token ends its chain for good, and leaves the accounts and their work" {
   with_chain(chain => {
     shop.stock_catalog()
-    sheet = shop.gang(chain.p, 2, [])
+    sheet = shop.gang(2, []).save(chain.p)
     expect admin().delete("/accounts/2/token").status() == 204
     expect chain.working() == "Q"
     expect chain.b.post("/accounts/2/token", "").status() == 401
     expect chain.q.get("/sheets/1").body == sheet.body
-    expect shop.regang(chain.q, 1, 1, [], spoilage: 5).status() == 200
+    expect shop.regang(1, 1, [], spoilage: 5).save(chain.q).status() == 200
 
     expect works(issue(admin(), 2)) and works(issue(admin(), 6))
     expect chain.working() == "Q"
@@ -276,7 +276,7 @@ test "changing ADMIN_TOKEN ends every chain, and leaves the accounts and their w
     (a, p) = (hire("a", "admin"), hire("p", "planner"))
     s = shop.hire_under(a, "s", "sales")
     shop.stock_catalog()
-    sheet = shop.gang(p, 2, [])
+    sheet = shop.gang(2, []).save(p)
     accounts = admin().get("/accounts")
 
     restart_with(shop.admin_token)

@@ -9,26 +9,27 @@ with Keys, keys.KeyChecks = shop.secrets()
 
 test "the candidates are any customer's waiting jobs that match and that a run suits" {
   with_shop(staff => {
-    (placed, elsewhere, fitting) = (staff.job(100, 100), staff.job(100, 0), staff.job(302, 1))
-    _ = staff.job(99, 0)    // The sheet's run would overrun this one.
-    _ = staff.job(1001, 9)  // This one needs six slots.
+    (placed, elsewhere, fitting) =
+      (staff.add_job(100, 100), staff.add_job(100, 0), staff.add_job(302, 1))
+    _ = staff.add_job(99, 0)    // The sheet's run would overrun this one.
+    _ = staff.add_job(1001, 9)  // This one needs six slots.
     _ = order(staff.sales, 1, 100, paper_id: 2)
     _ = order(staff.sales, 1, 100, ink_ids: [1])
-    _ = gang(staff.planner, 6, [(placed, 1)])
-    _ = gang(staff.planner, 1, [(elsewhere, 1)])
+    _ = gang(6, [(placed, 1)]).save(staff.planner)
+    _ = gang(1, [(elsewhere, 1)]).save(staff.planner)
 
     offered = staff.planner.get("/sheets/1/candidates")
     expect job_ids(offered, "items") == [fitting]
     expect offered.json_at("items.0.options")
       == `[{"slots":2,"run_length":151},{"slots":3,"run_length":101}]`
-    expect regang(staff.planner, 1, 1, [(placed, 1), (fitting, 3)]).int_at("run_length") == 101
+    expect regang(1, 1, [(placed, 1), (fitting, 3)]).save(staff.planner).int_at("run_length") == 101
   })
 }
 
 test "a full sheet has no candidates, and a printed one can't be asked" {
   with_shop(staff => {
-    _ = gang(staff.planner, 1, [(staff.job(100, 0), 1)])
-    _ = staff.job(100, 0)
+    _ = gang(1, [(staff.add_job(100, 0), 1)]).save(staff.planner)
+    _ = staff.add_job(100, 0)
     expect staff.planner.get("/sheets/1/candidates").body == `{"items":[]}`
     expect staff.sales.get("/sheets/1/candidates").status() == 403
     expect staff.planner.get("/sheets/2/candidates").status() == 404
@@ -40,7 +41,7 @@ test "a full sheet has no candidates, and a printed one can't be asked" {
 
 test "pages of candidates are full, though hundreds of jobs between them don't fit" {
   with_shop(staff => {
-    _ = gang(staff.planner, 2, [(staff.job(100, 0), 1)])
+    _ = gang(2, [(staff.add_job(100, 0), 1)]).save(staff.planner)
     with db.Pool = db.new_pool(), Db = test_db.of_scene() {
       db.transaction(tx => tx.execute("""
         insert into job (customer_id, title, quantity, paper_id, ink_ids)
@@ -58,7 +59,7 @@ test "pages of candidates are full, though hundreds of jobs between them don't f
 
 test "the pages have every candidate once, and none looks at over 2,000 jobs" {
   with_shop(staff => {
-    _ = gang(staff.planner, 2, [(staff.job(100, 0), 1)])
+    _ = gang(2, [(staff.add_job(100, 0), 1)]).save(staff.planner)
 
     // Job 2001 is the last that the first page can reach.
     choices: List<List<Int>> = [[], [2001], [2002], [2000, 2001, 2002], [2, 4001]]
@@ -90,11 +91,11 @@ test "the pages have every candidate once, and none looks at over 2,000 jobs" {
 
 test "an empty sheet offers a job each number of slots that doesn't overrun it" {
   with_shop(staff => {
-    empty = gang(staff.planner, 4, [], spoilage: 5)
+    empty = gang(4, [], spoilage: 5).save(staff.planner)
     expect empty.int_at("run_length") == 0 and empty.int_at("empty_slots") == 4
 
     // Three slots would make 1,002 copies.
-    job = staff.job(1000, 0)
+    job = staff.add_job(1000, 0)
     offered = staff.planner.get("/sheets/1/candidates")
     expect job_ids(offered, "items") == [job]
     expect offered.json_at("items.0.options")

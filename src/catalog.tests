@@ -78,12 +78,12 @@ test "look-alikes from before an upgrade stay separate and usable" {
     expect listed("/inks") == ["Red", "Red ", "RED", "Gold"]
 
     (ann, pat) = (hire("ann", "sales"), hire("pat", "planner"))
-    refusal = shop.gang(pat, 2, [(1, 1), (2, 1)])
+    refusal = shop.gang(2, [(1, 1), (2, 1)]).save(pat)
     expect refusal.status() == 422 and refusal.text_at("code") == "mismatch"
     expect shop.job_ids(refusal) == [2]
 
     expect shop.order(ann, 1, 100, paper_id: 2).status() == 201
-    expect shop.regang(pat, 1, 1, [(2, 1), (3, 1)]).status() == 200
+    expect shop.regang(1, 1, [(2, 1), (3, 1)]).save(pat).status() == 200
   })
 }
 

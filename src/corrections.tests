@@ -10,7 +10,7 @@ with Keys, keys.KeyChecks = shop.secrets()
 
 test "a correction changes just the fields that it gives" {
   with_shop(staff => {
-    staff.jobs([1000], 50)
+    _ = staff.add_jobs([1000], 50)
     entered = staff.sales.get("/jobs/1").body
     more = entered.replace("1000", "1500")
     renamed = more.replace("Cards", "Business cards")
@@ -31,7 +31,7 @@ fn titled(title: Str) -> Text {
 
 test "a correction has the limits of a new order, and takes no null or other field" {
   with_shop(staff => {
-    staff.jobs([1000], 50)
+    _ = staff.add_jobs([1000], 50)
     entered = staff.sales.get("/jobs/1").body
     bad: List<Text> = [
       `{"quantity":0}`,
@@ -60,7 +60,7 @@ test "a correction has the limits of a new order, and takes no null or other fie
 
 test "only sales staff correct an order, and it has to exist" {
   with_shop(staff => {
-    staff.jobs([1000], 50)
+    _ = staff.add_jobs([1000], 50)
     expect correct(staff.planner, 1, 600).status() == 403
     expect correct(shop.admin(), 1, 600).status() == 403
     expect correct(anonymous(), 1, 600).status() == 401
@@ -72,13 +72,13 @@ test "only sales staff correct an order, and it has to exist" {
 
 test "a corrected order keeps its place in line for filling" {
   with_shop(staff => {
-    staff.jobs([900, 500, 500], 0)
-    before = gang(staff.planner, 2, [], fill_to_run: 500, is_preview: true)
+    _ = staff.add_jobs([900, 500, 500], 0)
+    before = gang(2, [], fill_to_run: 500).preview(staff.planner)
     expect (job_ids(before), per_job(before, "slots"), before.int_at("run_length"))
       == ([1], [2], 450)
 
     expect correct(staff.sales, 1, 500).status() == 200
-    after = gang(staff.planner, 2, [], fill_to_run: 500, is_preview: true)
+    after = gang(2, [], fill_to_run: 500).preview(staff.planner)
     expect (job_ids(after), per_job(after, "slots")) == ([1, 2], [1, 1])
     expect after.int_at("run_length") == 500
   })
@@ -86,8 +86,8 @@ test "a corrected order keeps its place in line for filling" {
 
 test "a corrected order becomes a candidate" {
   with_shop(staff => {
-    staff.jobs([1000, 5000], 50)
-    expect gang(staff.planner, 4, [(1, 2)], spoilage: 5).int_at("run_length") == 527
+    _ = staff.add_jobs([1000, 5000], 50)
+    expect gang(4, [(1, 2)], spoilage: 5).save(staff.planner).int_at("run_length") == 527
     expect staff.planner.get("/sheets/1/candidates").json_at("items") == "[]"
 
     expect correct(staff.sales, 2, 450).status() == 200
@@ -98,7 +98,7 @@ test "a corrected order becomes a candidate" {
 
 test "a retry gets the first reply, and doesn't undo a later correction" {
   with_shop(staff => {
-    staff.jobs([1000], 50)
+    _ = staff.add_jobs([1000], 50)
     retrying = staff.sales.with_header("idempotency-key", "k")
     first = correct(retrying, 1, 600)
     expect first.int_at("quantity") == 600
@@ -118,8 +118,8 @@ test "a retry gets the first reply, and doesn't undo a later correction" {
 // Sheet 1 makes 1,000 copies of job 1 and 500 of job 2, whose limit is 50.
 fn with_sheet(scene: fn(Shop)) {
   with_shop(staff => {
-    staff.jobs([1000, 460], 50)
-    expect gang(staff.planner, 4, [(1, 2), (2, 1)], spoilage: 5).int_at("run_length") == 527
+    _ = staff.add_jobs([1000, 460], 50)
+    expect gang(4, [(1, 2), (2, 1)], spoilage: 5).save(staff.planner).int_at("run_length") == 527
     scene(staff)
   })
 }
@@ -140,7 +140,7 @@ test "a sheet keeps its run and version, until a new plan uses the corrected qua
     expect (kept.int_at("version"), kept.int_at("run_length")) == (1, 527)
     expect (per_job(kept, "copies"), per_job(kept, "overrun")) == ([1000, 500], [20, 20])
 
-    new = regang(staff.planner, 1, 1, [(1, 2), (2, 1)], spoilage: 5)
+    new = regang(1, 1, [(1, 2), (2, 1)], spoilage: 5).save(staff.planner)
     expect (new.status(), new.int_at("version"), new.int_at("run_length")) == (200, 2, 516)
     expect (per_job(new, "copies"), per_job(new, "overrun")) == ([980, 490], [0, 10])
   })
@@ -163,7 +163,7 @@ test "a quantity that the run doesn't suit is refused, until the job is taken of
     expect refused.status() == 409 and refused.text_at("code") == code and job_ids(refused) == [2]
     expect jobs_and_sheet(staff) == before
 
-    expect regang(staff.planner, 1, 1, [(1, 2)]).status() == 200
+    expect regang(1, 1, [(1, 2)]).save(staff.planner).status() == 200
     expect staff.sales.patch("/jobs/2", body).status() == 200
   })
 }

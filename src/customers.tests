@@ -41,8 +41,8 @@ test "other roles can read a limit, but not set one" {
 
 test "a limit can't go below what a sheet will overrun, until that's printed" {
   with_shop(staff => {
-    (small, large) = (staff.job(100, 50), staff.job(130, 0))
-    _ = gang(staff.planner, 2, [(small, 1), (large, 1)])
+    (small, large) = (staff.add_job(100, 50), staff.add_job(130, 0))
+    _ = gang(2, [(small, 1), (large, 1)]).save(staff.planner)
 
     refused = staff.sales.patch("/customers/1", `{"overrun_limit":29}`)
     expect refused.text_at("code") == "over_limit" and shop.job_ids(refused) == [small]
@@ -55,11 +55,11 @@ test "a limit can't go below what a sheet will overrun, until that's printed" {
 
 test "when a limit is lowered just as a plan relies on it, only one of them is saved" {
   with_shop(staff => {
-    (small, large) = (staff.job(100, 50), staff.job(130, 0))
+    (small, large) = (staff.add_job(100, 50), staff.add_job(130, 0))
     first = each(0, 1)
     statuses = tasks.map_index(2, i => {
       if i == first {
-        return gang(staff.planner, 2, [(small, 1), (large, 1)]).status()
+        return gang(2, [(small, 1), (large, 1)]).save(staff.planner).status()
       }
 
       staff.sales.patch("/customers/1", `{"overrun_limit":0}`).status()
@@ -71,8 +71,8 @@ test "when a limit is lowered just as a plan relies on it, only one of them is s
 
 test "a change that's refused for its limit doesn't save its name either" {
   with_shop(staff => {
-    job = staff.job(1000, 50)
-    _ = gang(staff.planner, 4, [(job, 2)], spoilage: 5)
+    job = staff.add_job(1000, 50)
+    _ = gang(4, [(job, 2)], spoilage: 5).save(staff.planner)
     expect shop.correct(staff.sales, job, 970).status() == 200
 
     refused = staff.sales.patch("/customers/1", `{"name":"Apex","overrun_limit":29}`)

@@ -13,11 +13,11 @@ with Keys, keys.KeyChecks = shop.secrets()
 // sheet 3 is empty. Any of the jobs would suit any of the sheets.
 fn with_sheets(scene: fn()) {
   with_shop(staff => {
-    for _ in 0..4 { _ = staff.job(90, 10) }
-    _ = gang(staff.planner, 2, [(1, 1), (2, 1)], spoilage: 10)
-    _ = gang(staff.planner, 2, [(3, 1)])
+    for _ in 0..4 { _ = staff.add_job(90, 10) }
+    _ = gang(2, [(1, 1), (2, 1)], spoilage: 10).save(staff.planner)
+    _ = gang(2, [(3, 1)]).save(staff.planner)
     _ = shop.print(staff.planner, 2, 1)
-    _ = gang(staff.planner, 2, [])
+    _ = gang(2, []).save(staff.planner)
     expect refusal_of("update sheet set run_length = 90 where id = 3") == "saved"
     scene()
   })

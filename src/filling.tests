@@ -17,8 +17,8 @@ test "waiting jobs are added, oldest first, while the run stays within fill_to_r
   ]
   (fill_to_run, run, ids, slots, empty) = each(cases)
   with_shop(staff => {
-    staff.mixed_jobs()
-    added = gang(staff.planner, 8, all_open([1]), spoilage: 5, fill_to_run: fill_to_run)
+    staff.add_mixed_jobs()
+    added = gang(8, all_open([1]), spoilage: 5, fill_to_run: fill_to_run).save(staff.planner)
     expect added.status() == 201
     expect added.int_at("run_length") == run and added.int_at("empty_slots") == empty
     expect job_ids(added) == ids and per_job(added, "slots") == slots
@@ -28,7 +28,7 @@ test "waiting jobs are added, oldest first, while the run stays within fill_to_r
 
 test "fill_to_run is a whole number from 1 to 1,000,000,000, or null" {
   with_shop(staff => {
-    staff.mixed_jobs()
+    staff.add_mixed_jobs()
     sheet = `"paper_id":1,"ink_ids":[1,2],"slots":8,"spoilage_percent":5,"jobs":[{"job_id":1}]`
     plan = `"version":1,"spoilage_percent":5,"jobs":[{"job_id":1}]`
     expect job_ids(staff.planner.post("/sheets", "\{{sheet},\"fill_to_run\":null}")) == [1]
@@ -38,39 +38,40 @@ test "fill_to_run is a whole number from 1 to 1,000,000,000, or null" {
       expect staff.planner.put("/sheets/1/plan", "\{{plan},\"fill_to_run\":{bad}}").status() == 400
     }
 
-    expect job_ids(regang(staff.planner, 1, 1, all_open([1]), fill_to_run: 1_000_000_000)) == [1, 2]
+    expect job_ids(regang(1, 1, all_open([1]), fill_to_run: 1_000_000_000).save(staff.planner))
+      == [1, 2]
   })
 }
 
 test "the listed jobs are refused just as they would be without filling" {
   with_shop(staff => {
-    staff.jobs([1000, 600, 500], 100)
+    _ = staff.add_jobs([1000, 600, 500], 100)
     cases: List<(List<(Int, Int?)>, Text)> = [
       ([(1, 2), (2, 2)], "no_run_length"),
       ([(1, 2), (2, none)], "no_slot_choice"),
       ([(1, 10), (2, none)], "too_many_slots"),
     ]
     for (jobs, code) in cases {
-      refused = gang(staff.planner, 10, jobs, fill_to_run: 1000)
+      refused = gang(10, jobs, fill_to_run: 1000).save(staff.planner)
       expect refused.status() == 422 and refused.text_at("code") == code
-      expect refused.body == gang(staff.planner, 10, jobs).body
+      expect refused.body == gang(10, jobs).save(staff.planner).body
     }
   })
 }
 
 test "filling doesn't make room by changing slots that the planner gave" {
   with_shop(staff => {
-    staff.jobs([300, 300, 100], 0)
-    added = gang(staff.planner, 4, [(1, 3)], fill_to_run: 1000)
+    _ = staff.add_jobs([300, 300, 100], 0)
+    added = gang(4, [(1, 3)], fill_to_run: 1000).save(staff.planner)
     expect job_ids(added) == [1, 3] and per_job(added, "slots") == [3, 1]
   })
 }
 
 test "a job that a new plan takes off isn't put back" {
   with_shop(staff => {
-    staff.mixed_jobs()
-    _ = gang(staff.planner, 8, all_open([1]), spoilage: 5, fill_to_run: 527)
-    changed = regang(staff.planner, 1, 1, all_open([1]), spoilage: 5, fill_to_run: 527)
+    staff.add_mixed_jobs()
+    _ = gang(8, all_open([1]), spoilage: 5, fill_to_run: 527).save(staff.planner)
+    changed = regang(1, 1, all_open([1]), spoilage: 5, fill_to_run: 527).save(staff.planner)
     expect changed.status() == 200
     expect changed.int_at("version") == 2 and changed.int_at("run_length") == 176
     expect job_ids(changed) == [1, 4]
@@ -81,9 +82,9 @@ test "a job that a new plan takes off isn't put back" {
 
 test "two planners who fill at once share out the waiting jobs" {
   with_shop(staff => {
-    staff.jobs([500; 6], 0)
+    _ = staff.add_jobs([500; 6], 0)
     planners = [staff.planner, hire("bo", "planner")]
-    replies = tasks.map_index(2, i => gang(planners[i], 4, [], fill_to_run: 500))
+    replies = tasks.map_index(2, i => gang(4, [], fill_to_run: 500).save(planners[i]))
     expect replies.all(reply => reply.status() == 201)
 
     sheets =
@@ -122,20 +123,18 @@ test "a reply says whether filling stopped before the last waiting job" {
     add_backlog(1999)
     a = shop.order(staff.sales, customer, 100).int_at("id")
     _ = shop.order(staff.sales, customer, 100, paper_id: 2)
-    expect summary(gang(planner, 4, [], fill_to_run: 500, is_preview: true))
-      == ([a], [4], 25, "false")
+    expect summary(gang(4, [], fill_to_run: 500).preview(planner)) == ([a], [4], 25, "false")
 
     b = shop.order(staff.sales, customer, 100).int_at("id")
-    expect summary(gang(planner, 4, [], fill_to_run: 500, is_preview: true))
-      == ([a], [4], 25, "true")
-    expect summary(gang(planner, 4, all_open([a]), fill_to_run: 500, is_preview: true))
+    expect summary(gang(4, [], fill_to_run: 500).preview(planner)) == ([a], [4], 25, "true")
+    expect summary(gang(4, all_open([a]), fill_to_run: 500).preview(planner))
       == ([a, b], [2, 2], 50, "false")
-    expect summary(gang(planner, 4, all_open([a]), is_preview: true)) == ([a], [4], 25, none)
+    expect summary(gang(4, all_open([a])).preview(planner)) == ([a], [4], 25, none)
 
-    saved = gang(planner, 4, [], fill_to_run: 500)
+    saved = gang(4, [], fill_to_run: 500).save(planner)
     expect saved.status() == 201 and summary(saved) == ([a], [4], 25, "true")
     expect summary(planner.get("/sheets/1")) == ([a], [4], 25, none)
-    expect summary(regang(planner, 1, 1, [], fill_to_run: 500)) == ([b], [4], 25, "false")
+    expect summary(regang(1, 1, [], fill_to_run: 500).save(planner)) == ([b], [4], 25, "false")
   })
 }
 
@@ -146,8 +145,8 @@ test "every way to fill either tries the last waiting job, or says that it was c
   with_shop(staff => {
     // None of these counts. Job 1 will be listed, 2 is on the sheet that's replanned, and 3 on
     // another.
-    staff.jobs([100, 100, 100], 0)
-    _ = (gang(staff.planner, 4, [(2, 1)]), gang(staff.planner, 4, [(3, 1)]))
+    _ = staff.add_jobs([100, 100, 100], 0)
+    _ = (gang(4, [(2, 1)]).save(staff.planner), gang(4, [(3, 1)]).save(staff.planner))
     _ = (
       shop.order(staff.sales, 1, 100, paper_id: 2),
       shop.order(staff.sales, 1, 100, ink_ids: [1]),
@@ -159,17 +158,17 @@ test "every way to fill either tries the last waiting job, or says that it was c
 
     // It's the same if the listed job leaves no room, or alone needs a longer run.
     for (slots, fill_to_run) in [(4, 100), (1, 99)] {
-      full = gang(staff.planner, 4, [(1, slots)], fill_to_run: fill_to_run, is_preview: true)
+      full = gang(4, [(1, slots)], fill_to_run: fill_to_run).preview(staff.planner)
       expect job_ids(full) == [1] and full.json_at("fill_cut_short") == cut_short
     }
 
-    for is_preview in [true, false] {
-      reply = if is_new {
-        gang(staff.planner, 4, [(1, 1)], fill_to_run: 100, is_preview: is_preview)
-      } else {
-        regang(staff.planner, 1, 1, [(1, 1)], fill_to_run: 100, is_preview: is_preview)
-      }
+    request = if is_new {
+      gang(4, [(1, 1)], fill_to_run: 100)
+    } else {
+      regang(1, 1, [(1, 1)], fill_to_run: 100)
+    }
 
+    for reply in [request.preview(staff.planner), request.save(staff.planner)] {
       expect reply.json_at("fill_cut_short") == cut_short
       expect job_ids(reply) == if counted > 2000 { [1] } else { [1, last] }
     }

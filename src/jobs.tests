@@ -1,7 +1,7 @@
 import json
 import keys
-import server/scenarios { Reply, TestClient }
-import ./shop { hire, order }
+import server/scenarios { TestClient }
+import ./shop { hire, listed_ids, order }
 
 with scenarios
 with Keys, keys.KeyChecks = shop.secrets()
@@ -65,22 +65,18 @@ test "a retry doesn't order twice, even if a reply is lost" {
   })
 }
 
-fn ids_in(page: Reply) -> List<Int> {
-  List.filled_by(page.int_at("items.size"), at => page.int_at("items.{at}.id"))
-}
-
 test "jobs are listed 100 at a time, oldest first, and a page's `next` outlasts its last job" {
   with_customer(ann => {
     ids = List.filled_by(101, _ => order(ann, 1, 500).int_at("id"))
     first = ann.get("/jobs")
-    expect ids_in(first) == ids[..100]
+    expect listed_ids(first) == ids[..100]
     last = ann.get("/jobs?after={first.text_at("next")}")
-    expect ids_in(last) == ids[100..] and not last.body.contains("next")
+    expect listed_ids(last) == ids[100..] and not last.body.contains("next")
 
     two = ann.get("/jobs?limit=2")
-    expect ids_in(two) == ids[..2]
+    expect listed_ids(two) == ids[..2]
     expect ann.delete("/jobs/{ids[1]}").status() == 204
-    expect ids_in(ann.get("/jobs?limit=2&after={two.text_at("next")}")) == ids[2..4]
+    expect listed_ids(ann.get("/jobs?limit=2&after={two.text_at("next")}")) == ids[2..4]
 
     for limit in [0, 101] { expect ann.get("/jobs?limit={limit}").status() == 400 }
   })

@@ -2,8 +2,8 @@
 // after each one.
 import keys
 import server/scenarios { Reply }
-import ./model { Correction, Model, Order, Plan, Request, Seen, Setup }
-import ./shop { Percent }
+import ./model { Correction, Model, Order, Plan, Request, Seen }
+import ./shop { Percent, Setup }
 
 with scenarios
 with Keys, keys.KeyChecks = shop.secrets()

@@ -2,14 +2,11 @@
 // each choice of slots in turn, and shares no code with the server.
 import json { Json }
 import server/scenarios { Reply }
-import ./shop { Percent, Shop }
+import ./shop { Percent, PlanRequest, Setup, Shop }
 
 // ## Requests, and what can be seen of them
 
 pub const sheet_slots = 5
-
-// The inks are as they're sent: in any order, and perhaps with repeats.
-pub data Setup { paper_id: Int = 1, ink_ids: List<Int> = [1, 2] }
 
 // `jobs` has each job's id, and its slots unless it's open.
 pub data Plan { jobs: List<(Int, Int?)>, percent: Percent = 0, fill_to_run: Int? = none }
@@ -351,16 +348,30 @@ pub fn set_up(staff: Shop, limits: [Int], orders: [Order]) -> Model {
   Model { limits, orders: entered, gangs: [] }
 }
 
-// Only a plan can be sent as a preview.
-pub fn send(staff: Shop, request: Request, is_preview: Bool = false) -> Reply {
+fn new_sheet(setup: Setup, plan: Plan) -> PlanRequest {
+  shop.gang(
+    sheet_slots,
+    plan.jobs,
+    spoilage: plan.percent,
+    fill_to_run: plan.fill_to_run,
+    setup: setup,
+  )
+}
+
+fn new_plan(seen: Seen, plan: Plan) -> PlanRequest {
+  shop.regang(
+    seen.id,
+    seen.version,
+    plan.jobs,
+    spoilage: plan.percent,
+    fill_to_run: plan.fill_to_run,
+  )
+}
+
+pub fn send(staff: Shop, request: Request) -> Reply {
   match request {
-    :plan(setup, plan) => shop.gang(
-      staff.planner, sheet_slots, plan.jobs, plan.percent, setup.paper_id, setup.ink_ids,
-      plan.fill_to_run, is_preview,
-    )
-    :replan(seen, plan) => shop.regang(
-      staff.planner, seen.id, seen.version, plan.jobs, plan.percent, plan.fill_to_run, is_preview,
-    )
+    :plan(setup, plan) => new_sheet(setup, plan).save(staff.planner)
+    :replan(seen, plan) => new_plan(seen, plan).save(staff.planner)
     :print(seen) => shop.print(staff.planner, seen.id, seen.version)
     :discard(seen) => staff.planner.delete("/sheets/{seen.id}?version={seen.version}")
     :set_limit(customer, limit) =>
@@ -417,10 +428,10 @@ pub fn look_at(staff: Shop) -> View {
 // Sends a request to both, which have to give the same answer. A plan is previewed first.
 // Returns its status.
 pub fn Model.follow(edit self, staff: Shop, request: Request) -> Int {
-  preview = if request is :plan(_, _) | :replan(_, _) {
-    some(send(staff, request, is_preview: true))
-  } else {
-    none
+  preview = match request {
+    :plan(setup, plan) => some(new_sheet(setup, plan).preview(staff.planner))
+    :replan(seen, plan) => some(new_plan(seen, plan).preview(staff.planner))
+    else => none
   }
 
   reply = send(staff, request)

@@ -8,13 +8,13 @@ with Keys, keys.KeyChecks = shop.secrets()
 
 test "a preview of a new sheet shows what saving would, and saves nothing" {
   with_shop(staff => {
-    staff.mixed_jobs()
-    shown = gang(staff.planner, 8, all_open([1]), spoilage: 5, fill_to_run: 527, is_preview: true)
+    staff.add_mixed_jobs()
+    shown = gang(8, all_open([1]), spoilage: 5, fill_to_run: 527).preview(staff.planner)
     expect shown.int_at("run_length") == 527 and job_ids(shown) == [1, 3, 5, 6]
     expect staff.planner.get("/sheets").int_at("items.size") == 0
     expect staff.waiting_ids() == [1, 2, 3, 4, 5, 6, 7]
 
-    saved = gang(staff.planner, 8, all_open([1]), spoilage: 5, fill_to_run: 527)
+    saved = gang(8, all_open([1]), spoilage: 5, fill_to_run: 527).save(staff.planner)
     expect saved.int_at("id") == 1  // The preview didn't even use up an id.
     expect_preview_of(saved, shown)
   })
@@ -22,36 +22,36 @@ test "a preview of a new sheet shows what saving would, and saves nothing" {
 
 test "a preview of a new plan leaves the sheet as it is, and is refused as saving would be" {
   with_shop(staff => {
-    staff.mixed_jobs()
+    staff.add_mixed_jobs()
     listed = all_open([1])
-    before = gang(staff.planner, 8, listed, spoilage: 5, fill_to_run: 527)
-    shown = regang(staff.planner, 1, 1, listed, 5, fill_to_run: 527, is_preview: true)
+    before = gang(8, listed, spoilage: 5, fill_to_run: 527).save(staff.planner)
+    shown = regang(1, 1, listed, spoilage: 5, fill_to_run: 527).preview(staff.planner)
     expect shown.status() == 200 and shown.int_at("run_length") == 176 and job_ids(shown) == [1, 4]
     expect staff.planner.get("/sheets/1").body == before.body.replace(`,"fill_cut_short":false`, "")
 
-    stale = regang(staff.planner, 1, 2, listed, 5, fill_to_run: 527, is_preview: true)
+    stale = regang(1, 2, listed, spoilage: 5, fill_to_run: 527).preview(staff.planner)
     expect stale.status() == 409 and stale.text_at("code") == "stale_version"
-    expect regang(staff.planner, 9, 1, listed, is_preview: true).status() == 404
+    expect regang(9, 1, listed).preview(staff.planner).status() == 404
 
     _ = shop.print(staff.planner, 1, 1)
-    printed = regang(staff.planner, 1, each(1, 2), listed, 5, fill_to_run: 527, is_preview: true)
+    printed = regang(1, each(1, 2), listed, spoilage: 5, fill_to_run: 527).preview(staff.planner)
     expect printed.status() == 409 and printed.text_at("code") == "sheet_printed"
   })
 }
 
 test "only planners may preview" {
   with_shop(staff => {
-    _ = gang(staff.planner, 8, [])
+    _ = gang(8, []).save(staff.planner)
     for other in [staff.sales, shop.admin()] {
-      expect gang(other, 8, [], is_preview: true).status() == 403
-      expect regang(other, 1, 1, [], is_preview: true).status() == 403
+      expect gang(8, []).preview(other).status() == 403
+      expect regang(1, 1, []).preview(other).status() == 403
     }
   })
 }
 
 test "a preview of a malformed sheet gets the 400 that saving does" {
   with_shop(staff => {
-    staff.jobs([100], 0)
+    _ = staff.add_jobs([100], 0)
     cases: List<(Int, List<Int>, Int, Int, Int)> = [
       (0, [1], 1, 1, 5),
       (4, [1, 1], 1, 1, 5),
@@ -61,20 +61,11 @@ test "a preview of a malformed sheet gets the 400 that saving does" {
       (4, [1], 1, 1, 0),
     ]
     for (slots, ids, paper_id, ink_id, fill_to_run) in cases {
-      replies = [true, false].map(
-        is_preview => gang(
-          staff.planner,
-          slots,
-          all_open(ids),
-          0,
-          paper_id,
-          [ink_id, 2],
-          fill_to_run,
-          is_preview,
-        )
-      )
-      expect replies[1].status() == 400
-      expect_preview_of(replies[1], replies[0])
+      setup = shop.Setup { paper_id, ink_ids: [ink_id, 2] }
+      request = gang(slots, all_open(ids), fill_to_run: fill_to_run, setup: setup)
+      (shown, saved) = (request.preview(staff.planner), request.save(staff.planner))
+      expect saved.status() == 400
+      expect_preview_of(saved, shown)
     }
   })
 }
@@ -82,18 +73,18 @@ test "a preview of a malformed sheet gets the 400 that saving does" {
 test "a preview is never replayed under an idempotency key, and leaves the key for saving" {
   with_shop(staff => {
     planner = staff.planner.with_header("idempotency-key", "k")
-    expect job_ids(gang(planner, 4, [], fill_to_run: 100, is_preview: true)).is_empty()
+    expect job_ids(gang(4, [], fill_to_run: 100).preview(planner)).is_empty()
 
-    staff.jobs([100], 0)
-    expect job_ids(gang(planner, 4, [], fill_to_run: 100, is_preview: true)) == [1]
-    expect gang(planner, 4, [], fill_to_run: 100).status() == 201
+    _ = staff.add_jobs([100], 0)
+    expect job_ids(gang(4, [], fill_to_run: 100).preview(planner)) == [1]
+    expect gang(4, [], fill_to_run: 100).save(planner).status() == 201
   })
 }
 
 test "spoilage may have two decimals, but not three" {
   with_shop(staff => {
-    job = staff.job(1000, 0)
-    shown = gang(staff.planner, 4, [(job, 2)], spoilage: 2.25, is_preview: true)
+    job = staff.add_job(1000, 0)
+    shown = gang(4, [(job, 2)], spoilage: 2.25).preview(staff.planner)
     expect shown.int_at("run_length") == 512
 
     sheet = `"paper_id":1,"ink_ids":[1,2],"slots":4,"jobs":[{"job_id":1,"slots":2}]`

@@ -3,8 +3,8 @@
 import keys
 import tasks
 import server/scenarios { Reply }
-import ./model { Correction, Model, Order, Plan, Request, Seen, Setup }
-import ./shop { Shop }
+import ./model { Correction, Model, Order, Plan, Request, Seen }
+import ./shop { Setup, Shop }
 
 with scenarios
 with Keys, keys.KeyChecks = shop.secrets()

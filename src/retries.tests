@@ -29,8 +29,8 @@ test "a key belongs to one person and one request" {
 
 test "a correction's retry gets its first reply, even once the job's sheet is discarded" {
   with_shop(staff => {
-    job = staff.job(1000, 50)
-    _ = gang(staff.planner, 4, [(job, 2)], spoilage: 5)
+    job = staff.add_job(1000, 50)
+    _ = gang(4, [(job, 2)], spoilage: 5).save(staff.planner)
     retrying = staff.with_key("K").sales
     first = correct(retrying, job, 970)
     expect (first.status(), first.int_at("sheet_id"), first.int_at("slots")) == (200, 1, 2)
@@ -49,14 +49,14 @@ test "a correction's retry gets its first reply, even once the job's sheet is di
 
 test "a refusal isn't kept, so its retry can succeed" {
   with_shop(staff => {
-    job = staff.job(1000, 50)
-    _ = gang(staff.planner, 4, [(job, 2)], spoilage: 5)
+    job = staff.add_job(1000, 50)
+    _ = gang(4, [(job, 2)], spoilage: 5).save(staff.planner)
     retrying = staff.with_key("K").planner
-    refused = gang(retrying, 4, [(job, 4)], spoilage: 5)
+    refused = gang(4, [(job, 4)], spoilage: 5).save(retrying)
     expect refused.status() == 409 and refused.text_at("code") == "job_committed"
 
     expect staff.planner.delete("/sheets/1?version=1").status() == 204
-    saved = gang(retrying, 4, [(job, 4)], spoilage: 5)
+    saved = gang(4, [(job, 4)], spoilage: 5).save(retrying)
     expect saved.status() == 201 and saved.int_at("run_length") == 264
   })
 }

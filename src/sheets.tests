@@ -8,8 +8,8 @@ with Keys, keys.KeyChecks = shop.secrets()
 
 test "a plan gets its run length, and commits its jobs" {
   with_shop(staff => {
-    (cards, tags, waiting) = (staff.job(1000, 0), staff.job(450, 50), staff.job(10, 0))
-    added = gang(staff.planner, 8, [(tags, 1), (cards, 2)], spoilage: 5)
+    (cards, tags, waiting) = (staff.add_job(1000, 0), staff.add_job(450, 50), staff.add_job(10, 0))
+    added = gang(8, [(tags, 1), (cards, 2)], spoilage: 5).save(staff.planner)
     expect added.status() == 201
     expect added.int_at("run_length") == 527 and added.int_at("empty_slots") == 5
     expect added.json_at("jobs.0") == `{"job_id":1,"slots":2,"copies":1000,"overrun":0}`
@@ -25,9 +25,9 @@ test "a plan gets its run length, and commits its jobs" {
 
 test "a plan that no run suits names the jobs in conflict, and saves nothing" {
   with_shop(staff => {
-    jobs = [staff.job(100, 10), staff.job(100, 900), staff.job(500, 0)]
-    odd = staff.job(101, 0)
-    refused = gang(staff.planner, 8, [(jobs[0], 1), (jobs[1], 1), (jobs[2], 1), (odd, 2)])
+    jobs = [staff.add_job(100, 10), staff.add_job(100, 900), staff.add_job(500, 0)]
+    odd = staff.add_job(101, 0)
+    refused = gang(8, [(jobs[0], 1), (jobs[1], 1), (jobs[2], 1), (odd, 2)]).save(staff.planner)
     expect refused.status() == 422 and refused.text_at("code") == "no_run_length"
     expect job_ids(refused) == [jobs[0], jobs[2], odd]
     expect refused.json_at("jobs.0") == `{"job_id":1,"shortest_run":100,"longest_run":110}`
@@ -40,58 +40,59 @@ test "a plan that no run suits names the jobs in conflict, and saves nothing" {
 
 test "jobs on other paper or with other inks are named" {
   with_shop(staff => {
-    same = staff.job(100, 0)
+    same = staff.add_job(100, 0)
     kraft = order(staff.sales, 1, 100, paper_id: 2).int_at("id")
     gilded = order(staff.sales, 1, 100, ink_ids: [1, 2, 3]).int_at("id")
-    refused = gang(staff.planner, 8, [(same, 1), (kraft, 1), (gilded, 1)])
+    refused = gang(8, [(same, 1), (kraft, 1), (gilded, 1)]).save(staff.planner)
     expect refused.text_at("code") == "mismatch" and job_ids(refused) == [kraft, gilded]
   })
 }
 
 test "a malformed plan is refused" {
   with_shop(staff => {
-    id = staff.job(100, 0)
-    expect gang(staff.planner, 3, [(id, 4)]).text_at("code") == "too_many_slots"
-    expect gang(staff.planner, 3, [(id, 0)]).status() == 400
-    expect gang(staff.planner, 3, [(id, 1), (id, 1)]).status() == 400
-    expect gang(staff.planner, 3, [(id, 1)], spoilage: 100).status() == 400
-    expect gang(staff.planner, 3, [(id, 1)], spoilage: -0.01).status() == 400
-    expect job_ids(gang(staff.planner, 3, [(8, 1), (id, 1), (9, 1)])) == [8, 9]
-    expect gang(staff.sales, 3, [(id, 1)]).status() == 403
+    id = staff.add_job(100, 0)
+    expect gang(3, [(id, 4)]).save(staff.planner).text_at("code") == "too_many_slots"
+    expect gang(3, [(id, 0)]).save(staff.planner).status() == 400
+    expect gang(3, [(id, 1), (id, 1)]).save(staff.planner).status() == 400
+    expect gang(3, [(id, 1)], spoilage: 100).save(staff.planner).status() == 400
+    expect gang(3, [(id, 1)], spoilage: -0.01).save(staff.planner).status() == 400
+    expect job_ids(gang(3, [(8, 1), (id, 1), (9, 1)]).save(staff.planner)) == [8, 9]
+    expect gang(3, [(id, 1)]).save(staff.sales).status() == 403
   })
 }
 
 test "a plan with every fault is refused for each in turn, as they're put right" {
   with_shop(staff => {
-    (small, large, printed) = (staff.job(100, 0), staff.job(500, 0), staff.job(100, 0))
+    (small, large, printed) = (staff.add_job(100, 0), staff.add_job(500, 0), staff.add_job(100, 0))
     kraft = order(staff.sales, 1, 100, paper_id: 2).int_at("id")
-    _ = gang(staff.planner, 1, [(printed, 1)])
+    _ = gang(1, [(printed, 1)]).save(staff.planner)
     _ = shop.print(staff.planner, 1, 1)
-    _ = gang(staff.planner, 2, [])
+    _ = gang(2, []).save(staff.planner)
 
     var jobs: List<(Int, Int?)> = [(small, 1), (large, 2), (kraft, 1), (printed, 1), (9, 1), (9, 1)]
-    expect regang(staff.planner, 1, 7, jobs).text_at("code") == "sheet_printed"
-    expect regang(staff.planner, 2, 7, jobs).text_at("code") == "stale_version"
-    expect regang(staff.planner, 2, 1, jobs).text_at("field") == "jobs"
+    expect regang(1, 7, jobs).save(staff.planner).text_at("code") == "sheet_printed"
+    expect regang(2, 7, jobs).save(staff.planner).text_at("code") == "stale_version"
+    expect regang(2, 1, jobs).save(staff.planner).text_at("field") == "jobs"
     _ = jobs.pop()
 
     for (code, at_fault) in [("unknown_job", 9), ("job_committed", printed), ("mismatch", kraft)] {
-      refused = regang(staff.planner, 2, 1, jobs)
+      refused = regang(2, 1, jobs).save(staff.planner)
       expect refused.text_at("code") == code and job_ids(refused) == [at_fault]
       _ = jobs.pop()
     }
 
-    expect regang(staff.planner, 2, 1, jobs).text_at("code") == "too_many_slots"
-    expect regang(staff.planner, 2, 1, [(small, 1), (large, 1)]).text_at("code") == "no_run_length"
-    expect regang(staff.planner, 2, 1, [(small, 1)]).status() == 200
+    expect regang(2, 1, jobs).save(staff.planner).text_at("code") == "too_many_slots"
+    expect regang(2, 1, [(small, 1), (large, 1)]).save(staff.planner).text_at("code")
+      == "no_run_length"
+    expect regang(2, 1, [(small, 1)]).save(staff.planner).status() == 200
   })
 }
 
 test "when two planners commit a job at once, one gets it and the other saves nothing" {
   with_shop(staff => {
     planners = [staff.planner, hire("bo", "planner")]
-    (wanted, own) = (staff.job(100, 0), [staff.job(100, 0), staff.job(100, 0)])
-    replies = tasks.map_index(2, i => gang(planners[i], 4, [(own[i], 1), (wanted, 1)]))
+    (wanted, own) = (staff.add_job(100, 0), [staff.add_job(100, 0), staff.add_job(100, 0)])
+    replies = tasks.map_index(2, i => gang(4, [(own[i], 1), (wanted, 1)]).save(planners[i]))
     expect replies.map(reply => reply.status()).sorted() == [201, 409]
     expect replies.all(reply => reply.status() == 201 or job_ids(reply) == [wanted])
 
@@ -102,26 +103,28 @@ test "when two planners commit a job at once, one gets it and the other saves no
 
 test "a new plan replaces the last, and frees the jobs that it leaves out" {
   with_shop(staff => {
-    (kept, dropped, added) = (staff.job(100, 0), staff.job(100, 0), staff.job(50, 0))
-    _ = gang(staff.planner, 4, [(kept, 1), (dropped, 1)])
-    changed = regang(staff.planner, 1, 1, [(kept, 2), (added, 1)], spoilage: 50)
+    (kept, dropped, added) = (staff.add_job(100, 0), staff.add_job(100, 0), staff.add_job(50, 0))
+    _ = gang(4, [(kept, 1), (dropped, 1)]).save(staff.planner)
+    changed = regang(1, 1, [(kept, 2), (added, 1)], spoilage: 50).save(staff.planner)
     expect changed.int_at("run_length") == 100 and changed.int_at("version") == 2
     expect job_ids(changed) == [kept, added]
-    expect gang(staff.planner, 1, [(dropped, 1)]).status() == 201
+    expect gang(1, [(dropped, 1)]).save(staff.planner).status() == 201
   })
 }
 
 test "a refused plan leaves the last one as it was" {
   with_shop(staff => {
-    (small, large, elsewhere) = (staff.job(100, 0), staff.job(500, 0), staff.job(100, 0))
-    before = gang(staff.planner, 4, [(small, 1)]).body
-    _ = gang(staff.planner, 4, [(elsewhere, 1)])
+    (small, large, elsewhere) =
+      (staff.add_job(100, 0), staff.add_job(500, 0), staff.add_job(100, 0))
+    before = gang(4, [(small, 1)]).save(staff.planner).body
+    _ = gang(4, [(elsewhere, 1)]).save(staff.planner)
 
-    expect regang(staff.planner, 1, 1, [(small, 1), (large, 1)]).text_at("code") == "no_run_length"
-    expect regang(staff.planner, 1, 1, [(elsewhere, 1)]).text_at("code") == "job_committed"
-    expect regang(staff.planner, 1, 2, []).text_at("code") == "stale_version"
-    expect regang(staff.planner, 9, 1, []).status() == 404
-    expect regang(staff.sales, 1, 1, []).status() == 403
+    expect regang(1, 1, [(small, 1), (large, 1)]).save(staff.planner).text_at("code")
+      == "no_run_length"
+    expect regang(1, 1, [(elsewhere, 1)]).save(staff.planner).text_at("code") == "job_committed"
+    expect regang(1, 2, []).save(staff.planner).text_at("code") == "stale_version"
+    expect regang(9, 1, []).save(staff.planner).status() == 404
+    expect regang(1, 1, []).save(staff.sales).status() == 403
     expect staff.planner.get("/sheets/1").body == before
   })
 }
@@ -129,9 +132,9 @@ test "a refused plan leaves the last one as it was" {
 test "when two planners change a sheet at once, neither's work is lost unnoticed" {
   with_shop(staff => {
     planners = [staff.planner, hire("bo", "planner")]
-    jobs = [staff.job(100, 0), staff.job(200, 0)]
-    _ = gang(staff.planner, 4, [])
-    replies = tasks.map_index(2, i => regang(planners[i], 1, 1, [(jobs[i], 1)]))
+    jobs = [staff.add_job(100, 0), staff.add_job(200, 0)]
+    _ = gang(4, []).save(staff.planner)
+    replies = tasks.map_index(2, i => regang(1, 1, [(jobs[i], 1)]).save(planners[i]))
     expect replies.map(reply => reply.status()).sorted() == [200, 409]
     expect replies.any(reply => reply.body == staff.planner.get("/sheets/1").body)
   })
@@ -139,35 +142,35 @@ test "when two planners change a sheet at once, neither's work is lost unnoticed
 
 test "discarding a sheet frees its jobs" {
   with_shop(staff => {
-    id = staff.job(100, 0)
-    _ = gang(staff.planner, 4, [(id, 1)])
+    id = staff.add_job(100, 0)
+    _ = gang(4, [(id, 1)]).save(staff.planner)
     expect staff.planner.delete("/sheets/1?version=2").text_at("code") == "stale_version"
     expect staff.sales.delete("/sheets/1?version=1").status() == 403
     expect staff.planner.delete("/sheets/1?version=1").status() == 204
     expect staff.planner.delete("/sheets/1?version=1").status() == 404
-    expect gang(staff.planner, 4, [(id, 1)]).status() == 201
+    expect gang(4, [(id, 1)]).save(staff.planner).status() == 201
   })
 }
 
 test "a printed sheet keeps its jobs for good" {
   with_shop(staff => {
-    id = staff.job(100, 0)
-    _ = gang(staff.planner, 4, [(id, 1)])
+    id = staff.add_job(100, 0)
+    _ = gang(4, [(id, 1)]).save(staff.planner)
     expect shop.print(staff.planner, 1, 1).json_at("is_printed") == "true"
 
     expect shop.print(staff.planner, 1, 2).text_at("code") == "sheet_printed"
-    expect regang(staff.planner, 1, 2, []).text_at("code") == "sheet_printed"
+    expect regang(1, 2, []).save(staff.planner).text_at("code") == "sheet_printed"
     expect staff.planner.delete("/sheets/1?version=2").text_at("code") == "sheet_printed"
-    expect gang(staff.planner, 4, [(id, 1)]).text_at("code") == "job_committed"
+    expect gang(4, [(id, 1)]).save(staff.planner).text_at("code") == "job_committed"
   })
 }
 
 test "a planner only prints the plan that they saw, and only if it has jobs" {
   with_shop(staff => {
-    _ = gang(staff.planner, 4, [])
+    _ = gang(4, []).save(staff.planner)
     expect shop.print(staff.planner, 1, 1).text_at("code") == "sheet_empty"
 
-    _ = regang(staff.planner, 1, 1, [(staff.job(100, 0), 1)])
+    _ = regang(1, 1, [(staff.add_job(100, 0), 1)]).save(staff.planner)
     expect shop.print(staff.planner, 1, 1).text_at("code") == "stale_version"
     expect shop.print(staff.sales, 1, 2).status() == 403
     expect shop.print(staff.planner, 1, 2).status() == 200
@@ -180,11 +183,14 @@ test "whatever fails while two planners race, the job ends up on one whole sheet
     planners = [staff.planner, hire("bo", "planner")].map(
       planner => planner.with_header("idempotency-key", "k")
     )
-    (wanted, own) = (staff.job(100, 0), [staff.job(100, 0), staff.job(100, 0)])
-    _ = simulate(() => tasks.map_index(2, i => gang(planners[i], 4, [(own[i], 1), (wanted, 1)])))
+    (wanted, own) = (staff.add_job(100, 0), [staff.add_job(100, 0), staff.add_job(100, 0)])
+    _ = simulate(
+      () => tasks.map_index(2, i => gang(4, [(own[i], 1), (wanted, 1)]).save(planners[i]))
+    )
 
     // Either may have had no reply, so both try again.
-    statuses = tasks.map_index(2, i => gang(planners[i], 4, [(own[i], 1), (wanted, 1)]).status())
+    statuses =
+      tasks.map_index(2, i => gang(4, [(own[i], 1), (wanted, 1)]).save(planners[i]).status())
     expect statuses.sorted() == [201, 409]
 
     sheets = staff.planner.get("/sheets")
@@ -197,21 +203,21 @@ test "whatever fails while two planners race, the job ends up on one whole sheet
 
 test "a retry of a save or a replan gets 409 once the sheet is discarded, and changes nothing" {
   with_shop(staff => {
-    job = staff.job(1000, 0)
+    job = staff.add_job(1000, 0)
     saver = staff.with_key("K1").planner
     replanner = staff.with_key("K2").planner
     discarder = staff.with_key("K3").planner
-    saved = gang(saver, 4, [(job, 2)], spoilage: 5)
+    saved = gang(4, [(job, 2)], spoilage: 5).save(saver)
     expect saved.status() == 201 and saved.int_at("run_length") == 527
-    replanned = regang(replanner, 1, 1, [(job, 4)], spoilage: 5)
+    replanned = regang(1, 1, [(job, 4)], spoilage: 5).save(replanner)
     expect replanned.status() == 200 and replanned.int_at("run_length") == 264
-    again = gang(saver, 4, [(job, 2)], spoilage: 5)
+    again = gang(4, [(job, 2)], spoilage: 5).save(saver)
     expect again.status() == 201 and again.body == saved.body
 
     expect discarder.delete("/sheets/1?version=2").status() == 204
     for retry in [
-      gang(saver, 4, [(job, 2)], spoilage: 5),
-      regang(replanner, 1, 1, [(job, 4)], spoilage: 5),
+      gang(4, [(job, 2)], spoilage: 5).save(saver),
+      regang(1, 1, [(job, 4)], spoilage: 5).save(replanner),
     ] {
       expect retry.status() == 409 and retry.text_at("code") == "already_done"
     }

@@ -13,6 +13,8 @@ import server/test_db
 import ./database
 import ./main
 
+// ## The server
+
 pub const admin_token: Str = "the admin's token for tests"
 
 // The test database accepts any client, so its password is empty.
@@ -56,6 +58,8 @@ pub fn stop_copy(process: HostProcess) {
   expect process.wait_for_exit(1m) == 0
 }
 
+// ## Staff
+
 pub fn add_account(name: Str, role: Str) -> Int {
   admin().post("/accounts", json.object().put("name", name).put("role", role).finish()).int_at("id")
 }
@@ -74,6 +78,8 @@ pub fn works(client: TestClient) -> Bool {
   expect status is 200 | 401
   status == 200
 }
+
+// ## Orders
 
 pub fn add_customer(sales: TestClient, overrun_limit: Int) -> Int {
   body = json.object().put("name", "Acme").put("overrun_limit", overrun_limit).finish()
@@ -127,10 +133,24 @@ pub fn Shop.with_key(self, key: Str) -> Shop {
   }
 }
 
-// Adds an order for a new customer, and returns the job's id.
-pub fn Shop.job(self, quantity: Int, overrun_limit: Int) -> Int {
-  order(@sales, add_customer(@sales, overrun_limit), quantity).int_at("id")
+// Adds these orders for one new customer, and returns their ids. In a new shop, those count from 1.
+pub fn Shop.add_jobs(self, quantities: [Int], overrun_limit: Int) -> List<Int> {
+  customer_id = add_customer(@sales, overrun_limit)
+  quantities.map(quantity => order(@sales, customer_id, quantity).int_at("id"))
 }
+
+// The same, for one order.
+pub fn Shop.add_job(self, quantity: Int, overrun_limit: Int) -> Int {
+  @add_jobs([quantity], overrun_limit)[0]
+}
+
+// Jobs 1 to 6, of which only some can share a sheet of 8 slots, and job 7 on another paper.
+pub fn Shop.add_mixed_jobs(self) {
+  _ = @add_jobs([1000, 5000, 500, 300, 1500, 480], 50)
+  _ = order(@sales, 1, 500, paper_id: 2)
+}
+
+// ## Plans
 
 pub type Percent = Decimal(2)
 data Share is json.Json { job_id: Int, slots: Int? }
@@ -143,70 +163,69 @@ fn plan_of(jobs: [(Int, Int?)], spoilage: Percent, fill_to_run: Int?) -> json.Wr
   if fill_to_run is some(run) { plan.put("fill_to_run", run) } else { plan }
 }
 
-// By default, the sheet has `order`'s usual paper and inks.
+pub fn all_open(ids: [Int]) -> List<(Int, Int?)> { ids.map(id => (id, none)) }
+
+// The inks are as they're sent: in any order, and perhaps with repeats. By default, these are
+// `order`'s usual paper and inks, with the inks the other way round.
+pub data Setup { paper_id: Int = 1, ink_ids: List<Int> = [2, 1] }
+
+// A plan that hasn't been sent yet. `sheet_id` is none if it's for a new sheet.
+pub type PlanRequest { sheet_id: Int?, body: Text }
+
+// A plan for a new sheet.
 pub fn gang(
-  planner: TestClient,
   slots: Int,
   jobs: [(Int, Int?)],
   spoilage: Percent = 0,
-  paper_id: Int = 1,
-  ink_ids: [Int] = [2, 1],
   fill_to_run: Int? = none,
-  is_preview: Bool = false,
-) -> Reply {
+  setup: Setup = Setup {},
+) -> PlanRequest {
   body = plan_of(jobs, spoilage, fill_to_run)
-    .put("paper_id", paper_id)
-    .put("ink_ids", ink_ids)
+    .put("paper_id", setup.paper_id)
+    .put("ink_ids", setup.ink_ids)
     .put("slots", slots)
-  planner.post(if is_preview { "/sheets/preview" } else { "/sheets" }, body.finish())
+  PlanRequest { sheet_id: none, body: body.finish() }
 }
 
+// A new plan for an existing sheet.
 pub fn regang(
-  planner: TestClient,
   sheet_id: Int,
   version: Int,
   jobs: [(Int, Int?)],
   spoilage: Percent = 0,
   fill_to_run: Int? = none,
-  is_preview: Bool = false,
-) -> Reply {
-  body = plan_of(jobs, spoilage, fill_to_run).put("version", version).finish()
-  if is_preview { return planner.post("/sheets/{sheet_id}/preview", body) }
-  planner.put("/sheets/{sheet_id}/plan", body)
+) -> PlanRequest {
+  body = plan_of(jobs, spoilage, fill_to_run).put("version", version)
+  PlanRequest { sheet_id, body: body.finish() }
+}
+
+pub fn PlanRequest.save(self, planner: TestClient) -> Reply {
+  id = @sheet_id else return planner.post("/sheets", @body)
+  planner.put("/sheets/{id}/plan", @body)
+}
+
+pub fn PlanRequest.preview(self, planner: TestClient) -> Reply {
+  id = @sheet_id else return planner.post("/sheets/preview", @body)
+  planner.post("/sheets/{id}/preview", @body)
 }
 
 pub fn print(planner: TestClient, sheet_id: Int, version: Int) -> Reply {
   planner.post("/sheets/{sheet_id}/print", json.object().put("version", version).finish())
 }
 
-// The ids of the jobs that a reply lists.
-pub fn job_ids(reply: Reply, list: Str = "jobs") -> List<Int> {
-  List.filled_by(reply.int_at("{list}.size"), at => reply.int_at("{list}.{at}.job_id"))
+// ## Reading replies
+
+// One number for each job in a reply's list, which is `items` in a page.
+pub fn per_job(reply: Reply, field: Str, list: Str = "jobs") -> List<Int> {
+  List.filled_by(reply.int_at("{list}.size"), at => reply.int_at("{list}.{at}.{field}"))
 }
 
-// Adds these orders for one new customer. In a new shop, their ids count from 1.
-pub fn Shop.jobs(self, quantities: [Int], overrun_limit: Int) {
-  customer_id = add_customer(@sales, overrun_limit)
-  for quantity in quantities { _ = order(@sales, customer_id, quantity) }
-}
+pub fn job_ids(reply: Reply, list: Str = "jobs") -> List<Int> { per_job(reply, "job_id", list) }
 
-pub fn all_open(ids: [Int]) -> List<(Int, Int?)> { ids.map(id => (id, none)) }
+// The ids in a page of GET /jobs.
+pub fn listed_ids(page: Reply) -> List<Int> { per_job(page, "id", "items") }
 
-// One number for each job that a reply lists.
-pub fn per_job(reply: Reply, field: Str) -> List<Int> {
-  List.filled_by(reply.int_at("jobs.size"), at => reply.int_at("jobs.{at}.{field}"))
-}
-
-pub fn Shop.waiting_ids(self) -> List<Int> {
-  page = @planner.get("/jobs?waiting=true")
-  List.filled_by(page.int_at("items.size"), at => page.int_at("items.{at}.id"))
-}
-
-// Jobs 1 to 6, of which only some can share a sheet of 8 slots, and job 7 on another paper.
-pub fn Shop.mixed_jobs(self) {
-  @jobs([1000, 5000, 500, 300, 1500, 480], 50)
-  _ = order(@sales, 1, 500, paper_id: 2)
-}
+pub fn Shop.waiting_ids(self) -> List<Int> { listed_ids(@planner.get("/jobs?waiting=true")) }
 
 // A preview has the refusal that saving has, or the same sheet without its first three fields.
 pub fn expect_preview_of(saved: Reply, preview: Reply) {
