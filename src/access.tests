@@ -1,7 +1,6 @@
 // These find each route by themselves, including any that's added later.
 import keys
 import server/access_test { Customer }
-import server/db { Db }
 import server/request_search
 import server/scenarios
 import server/test_db
@@ -69,13 +68,11 @@ test "a sales route can't put a job on a sheet, or take it off" {
     (placed, waiting) = (staff.add_job(100, 0), staff.add_job(100, 0))
     _ = gang(2, [(placed, 1)]).save(staff.planner)
     jobs = jobs_to_order(Sales {})
-    with db.Pool = db.new_pool(), Db = test_db.of_scene() {
-      expect db.transaction(
-        tx => tx.must_change("update {jobs} set sheet_id = 1, slots = 1 where id = {waiting}")
-      ) fails error.Error { status: 403, .. }
-      expect db.transaction(
-        tx => tx.must_change("update {jobs} set sheet_id = null, slots = null where id = {placed}")
-      ) fails error.Error { status: 404, .. }
-    }
+    expect shop.write_rows(
+      "update {jobs} set sheet_id = 1, slots = 1 where id = {waiting}"
+    ) fails error.Error { status: 403, .. }
+    expect shop.write_rows(
+      "update {jobs} set sheet_id = null, slots = null where id = {placed}"
+    ) fails error.Error { status: 404, .. }
   })
 }

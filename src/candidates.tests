@@ -1,8 +1,6 @@
 import keys
-import server/db { Db }
 import server/scenarios
-import server/test_db
-import ./shop { gang, job_ids, order, regang, with_shop }
+import ./shop { Shop, gang, job_ids, order, regang, with_shop }
 
 with scenarios
 with Keys, keys.KeyChecks = shop.secrets()
@@ -39,17 +37,15 @@ test "a full sheet has no candidates, and a printed one can't be asked" {
   })
 }
 
+// Sheet 1 has job 1 and an empty slot. Jobs 2 to `last` are waiting, but only some fit there.
+fn add_backlog(staff: Shop, last: Int, fitting: [Int]) {
+  _ = gang(2, [(staff.add_job(100, 0), 1)]).save(staff.planner)
+  shop.insert_jobs(List.filled_by(last - 1, at => if fitting.has(at + 2) { 100 } else { 7 }))
+}
+
 test "pages of candidates are full, though hundreds of jobs between them don't fit" {
   with_shop(staff => {
-    _ = gang(2, [(staff.add_job(100, 0), 1)]).save(staff.planner)
-    with db.Pool = db.new_pool(), Db = test_db.of_scene() {
-      db.transaction(tx => tx.execute("""
-        insert into job (customer_id, title, quantity, paper_id, ink_ids)
-        select 1, 'Tags', case when n in (501, 502, 1200) then 100 else 7 end, 1, array[1, 2]
-        from generate_series(2, 1600) n
-        """))
-    }
-
+    add_backlog(staff, last: 1600, fitting: [501, 502, 1200])
     first = staff.planner.get("/sheets/1/candidates?limit=2")
     expect job_ids(first, "items") == [501, 502]
     second = staff.planner.get("/sheets/1/candidates?limit=1&after={first.text_at("next")}")
@@ -59,18 +55,10 @@ test "pages of candidates are full, though hundreds of jobs between them don't f
 
 test "the pages have every candidate once, and none looks at over 2,000 jobs" {
   with_shop(staff => {
-    _ = gang(2, [(staff.add_job(100, 0), 1)]).save(staff.planner)
-
     // Job 2001 is the last that the first page can reach.
     choices: List<List<Int>> = [[], [2001], [2002], [2000, 2001, 2002], [2, 4001]]
     (fitting, last, limit) = (each(choices), each(4001, 4002), each(1, 100))
-    with db.Pool = db.new_pool(), Db = test_db.of_scene() {
-      db.transaction(tx => tx.execute("""
-        insert into job (customer_id, title, quantity, paper_id, ink_ids)
-        select 1, 'Tags', case when n = any({fitting}) then 100 else 7 end, 1, array[1, 2]
-        from generate_series(2, {last}) n
-        """))
-    }
+    add_backlog(staff, last, fitting)
 
     var found = List<Int>(), after = 1
     loop {

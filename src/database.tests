@@ -1,9 +1,7 @@
 // Writes straight to the database, as a faulty route might.
 import keys
 import sql
-import server/db { Db }
 import server/scenarios
-import server/test_db
 import ./shop { gang, with_shop }
 
 with scenarios
@@ -25,15 +23,10 @@ fn with_sheets(scene: fn()) {
 
 // Sends one or two statements in a transaction, and returns the rule that they break.
 fn refusal_of(statement: sql.Statement, then: sql.Statement? = none) -> Text {
-  with db.Pool = db.new_pool(), Db = test_db.of_scene() {
-    db.transaction(tx => {
-      tx.execute(statement)
-      if then is some(second) { tx.execute(second) }
-    }) catch e {
-      return match e.cause {
-        :constraint(name) | :foreign_key(name) => name
-        else => "{e.detail()}"
-      }
+  shop.write_rows(statement, then) catch e {
+    return match e.cause {
+      :constraint(name) | :foreign_key(name) => name
+      else => "{e.detail()}"
     }
   }
 

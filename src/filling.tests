@@ -1,9 +1,7 @@
 // Plans that ask for waiting jobs to be added, with `fill_to_run`.
 import keys
 import tasks
-import server/db { Db }
 import server/scenarios { Reply }
-import server/test_db
 import ./shop { all_open, gang, hire, job_ids, per_job, regang, with_shop }
 
 with scenarios
@@ -96,14 +94,7 @@ test "two planners who fill at once share out the waiting jobs" {
 // ## Where filling stops
 
 // Enters this many orders for customer 1, with the usual paper and inks. None fits a short run.
-fn add_backlog(count: Int) {
-  with db.Pool = db.new_pool(), Db = test_db.of_scene() {
-    db.transaction(tx => tx.execute("""
-      insert into job (customer_id, title, quantity, paper_id, ink_ids)
-      select 1, 'Flyers', 1000000, 1, array[1, 2] from generate_series(1, {count}::int)
-      """))
-  }
-}
+fn add_backlog(count: Int) { shop.insert_jobs(List.filled(count, 1_000_000)) }
 
 // The jobs, their slots, the run length and `fill_cut_short`, if the reply has that.
 fn summary(reply: Reply) -> (List<Int>, List<Int>, Int, Text?) {

@@ -5,7 +5,7 @@ import keys { FakeKeys }
 import net
 import shlex
 import sql
-import server/db { Schema }
+import server/db { Db, Schema }
 import server/scenarios {
   HostProcess, Reply, TestClient, anonymous, as_user, becomes_true, start_command,
 }
@@ -56,6 +56,17 @@ pub fn start_copy(port: net.Port, value: Str) -> HostProcess {
 pub fn stop_copy(process: HostProcess) {
   process.signal(:term)
   expect process.wait_for_exit(1m) == 0
+}
+
+// Sends one or two statements straight to the scene's database, in one transaction. That fails with
+// 404 unless each changes a row.
+pub fn write_rows(statement: sql.Statement, then: sql.Statement? = none) {
+  with db.Pool = db.new_pool(), Db = test_db.of_scene() {
+    db.transaction(tx => {
+      tx.must_change(statement)
+      if then is some(second) { tx.must_change(second) }
+    })
+  }
 }
 
 // ## Staff
@@ -111,6 +122,17 @@ pub fn order(
     .put("paper_id", paper_id)
     .put("ink_ids", ink_ids)
   sales.post("/jobs", body.finish())
+}
+
+// Puts these orders straight in the database, in turn, for tests that need thousands. They're for
+// customer 1, with `order`'s usual paper and inks.
+pub fn insert_jobs(quantities: [Int]) {
+  if quantities.is_empty() { return }
+  write_rows("""
+    insert into job (customer_id, title, quantity, paper_id, ink_ids)
+    select 1, 'Flyers', quantity, 1, array[1, 2]
+    from unnest({quantities}::int8[]) with ordinality as given (quantity, n) order by n
+    """)
 }
 
 pub fn correct(sales: TestClient, job_id: Int, quantity: Int) -> Reply {
