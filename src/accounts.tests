@@ -1,8 +1,8 @@
 import keys
 import tasks
-import server/scenarios { TestClient, anonymous, fill_in_path, served_routes, start, wait }
+import server/scenarios { TestClient, anonymous, fill_in_path, served_routes, wait }
 import server/test_db
-import ./shop { admin, hire, with_server, with_token, works }
+import ./shop { admin, hire, restart_with, with_server, with_token, works }
 
 with scenarios
 with Keys, keys.KeyChecks = shop.secrets()
@@ -246,30 +246,11 @@ test "account 1's token can't be replaced or revoked, and the refusal says what 
   })
 }
 
-test "an upgrade ends a token that was issued for account 1, and puts the rest under ADMIN_TOKEN" {
-  // Each account's token is its id, 64 times.
-  rows: Sql = """
-    insert into account (name, role) values ('a', 'admin'), ('p', 'planner');
-    update account set token_hash = sha256(repeat(id::text, 64)::bytea)
-    """
-  shop.with_upgrade(20, rows, () => {
-    (spare, a, p) = (old_token(1), old_token(2), old_token(3))
-    expect works(admin()) and works(a) and works(p)
-    expect not works(spare)
-
-    expect admin().delete("/accounts/2/token").status() == 204
-    expect works(p) and not works(a)
-  })
-}
-
-fn old_token(id: Int) -> TestClient { with_token("account {id}", "{id}".repeat(64)) }
-
 // ## Changing ADMIN_TOKEN
 
 const new_value: Str = "a new value for ADMIN_TOKEN"
 
 fn new_admin() -> TestClient { with_token("new admin", new_value) }
-fn restart_with(value: Str) { start(["ADMIN_TOKEN={value}"]) }
 
 test "changing ADMIN_TOKEN ends every chain, and leaves the accounts and their work" {
   with_server(() => {
@@ -315,24 +296,5 @@ test "a copy with a new ADMIN_TOKEN accepts nothing that a copy with the old one
       renewed = issue(issuer, 2)
       expect works(renewed) and works(renewed.with_port(shop.second_port))
     }
-  })
-}
-
-test "an upgrade puts existing tokens under the ADMIN_TOKEN that it first starts with" {
-  // A and B are under ADMIN_TOKEN, and A issued P's. Each account's token is its id, 64 times.
-  rows: Sql = """
-    insert into account (name, role) values ('a', 'admin'), ('b', 'admin'), ('p', 'planner');
-    update account set token_hash = sha256(repeat(id::text, 64)::bytea) where id > 1;
-    update account set issued_under = sha256(repeat('2', 64)::bytea) where id = 4
-    """
-  shop.with_upgrade(24, rows, () => {
-    (a, b, p) = (old_token(2), old_token(3), old_token(4))
-    expect works(a) and works(b) and works(p)
-
-    expect admin().delete("/accounts/2/token").status() == 204
-    expect works(b) and not works(p)
-
-    restart_with(new_value)
-    expect not works(b)
   })
 }

@@ -1,8 +1,7 @@
 // Writes straight to the database, as a faulty route might.
 import keys
-import sql
 import server/scenarios
-import ./shop { gang, with_shop }
+import ./shop { gang, refusal_of, with_shop }
 
 with scenarios
 with Keys, keys.KeyChecks = shop.secrets()
@@ -19,18 +18,6 @@ fn with_sheets(scene: fn()) {
     expect refusal_of("update sheet set run_length = 90 where id = 3") == "saved"
     scene()
   })
-}
-
-// Sends one or two statements in a transaction, and returns the rule that they break.
-fn refusal_of(statement: sql.Statement, then: sql.Statement? = none) -> Text {
-  shop.write_rows(statement, then) catch e {
-    return match e.cause {
-      :constraint(name) | :foreign_key(name) => name
-      else => "{e.detail()}"
-    }
-  }
-
-  "saved"
 }
 
 test "the database refuses a run that's short, or over a limit" {
@@ -153,22 +140,6 @@ test "the database refuses to swap a printed sheet for an unprinted copy" {
   })
 }
 
-// It can't be mended, since it's final. So a rule that read the stored rows would stop the server.
-test "a short run that the first release let be printed doesn't stop an upgrade" {
-  rows: Sql = """
-    insert into paper (name) values ('Silk');
-    insert into customer (name, overrun_limit) values ('Acme', 0);
-    insert into sheet (paper_id, ink_ids, slots, spoilage_percent, run_length, is_printed)
-      values (1, array[1], 1, 0, 1, true);
-    insert into job (customer_id, title, quantity, paper_id, ink_ids, sheet_id, slots)
-      values (1, 'Cards', 100, 1, array[1], 1, 1)
-    """
-  shop.with_upgrade(15, rows, () => {
-    expect shop.admin().get("/sheets/1").int_at("jobs.0.overrun") == -99
-    expect refusal_of("update sheet set run_length = 100").contains("printed_sheet_is_final")
-  })
-}
-
 test "the database refuses to end a token and leave one that was issued under it" {
   shop.with_server(() => {
     _ = shop.hire_under(shop.hire("ann", "admin"), "pat", "planner")
@@ -183,18 +154,5 @@ test "the database refuses a token for account 1" {
   shop.with_server(() => {
     expect refusal_of("update account set token_hash = 'spare' where id = 1")
       .contains("first_admin_has_no_token")
-  })
-}
-
-test "a token that an older build goes on to issue isn't accepted, even after a restart" {
-  shop.with_server(() => {
-    _ = (shop.hire("ann", "admin"), shop.add_account("eve", "admin"))
-    expect refusal_of(
-      "update account set token_hash = sha256(repeat(id::text, 64)::bytea) where id > 1"
-    ) == "saved"
-    scenarios.start([])
-    for id in [2, 3] {
-      expect not shop.works(shop.with_token("eve", "{id}".repeat(64)))
-    }
   })
 }

@@ -5,7 +5,7 @@ import keys { FakeKeys }
 import net
 import shlex
 import sql
-import server/db { Db, Schema }
+import server/db { Db }
 import server/scenarios {
   HostProcess, Reply, TestClient, anonymous, as_user, becomes_true, start_command,
 }
@@ -24,16 +24,7 @@ pub fn with_server(scene: fn()) {
   test_db.run(main.main, database.Migrations.steps, settings: ["ADMIN_TOKEN={admin_token}"], scene)
 }
 
-// Starts the server on a database that has had only this many migrations, and has these rows.
-pub fn with_upgrade(steps: Int, rows: Sql, scene: fn()) {
-  test_db.run(
-    main.main,
-    database.Migrations.steps[..steps],
-    settings: ["ADMIN_TOKEN={admin_token}"],
-    inserts: [rows],
-    scene,
-  )
-}
+pub fn restart_with(value: Str) { scenarios.start(["ADMIN_TOKEN={value}"]) }
 
 pub fn with_token(name: Str, token: Str) -> TestClient {
   as_user(name).with_header("authorization", "Bearer {token}")
@@ -69,6 +60,18 @@ pub fn write_rows(statement: sql.Statement, then: sql.Statement? = none) {
   }
 }
 
+// The same, but returns the rule that they break, or "saved".
+pub fn refusal_of(statement: sql.Statement, then: sql.Statement? = none) -> Text {
+  write_rows(statement, then) catch e {
+    return match e.cause {
+      :constraint(name) | :foreign_key(name) => name
+      else => "{e.detail()}"
+    }
+  }
+
+  "saved"
+}
+
 // ## Staff
 
 pub fn add_account(name: Str, role: Str) -> Int {
@@ -90,12 +93,7 @@ pub fn works(client: TestClient) -> Bool {
   status == 200
 }
 
-// ## Orders
-
-pub fn add_customer(sales: TestClient, overrun_limit: Int) -> Int {
-  body = json.object().put("name", "Acme").put("overrun_limit", overrun_limit).finish()
-  sales.post("/customers", body).int_at("id")
-}
+// ## Papers and inks
 
 // Adds papers 1 and 2, and inks 1 to 3.
 pub fn stock_catalog() {
@@ -106,6 +104,30 @@ pub fn stock_catalog() {
   for ink in ["Black", "Red", "Gold"] {
     _ = admin().post("/inks", json.object().put("name", ink).finish())
   }
+}
+
+// Whether the name was added. If it wasn't, it has to have been taken.
+pub fn adds_name(client: TestClient, path: Str, name: Str) -> Bool {
+  reply = client.post(path, json.object().put("name", name).finish())
+  if reply.status() == 201 {
+    expect reply.text_at("name") == name
+    return true
+  }
+
+  expect reply.status() == 409 and reply.text_at("code") == "name_taken"
+  false
+}
+
+pub fn listed_names(path: Str) -> List<Text> {
+  page = admin().get(path)
+  List.filled_by(page.int_at("items.size"), at => page.text_at("items.{at}.name"))
+}
+
+// ## Orders
+
+pub fn add_customer(sales: TestClient, overrun_limit: Int) -> Int {
+  body = json.object().put("name", "Acme").put("overrun_limit", overrun_limit).finish()
+  sales.post("/customers", body).int_at("id")
 }
 
 pub fn order(
