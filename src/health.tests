@@ -1,8 +1,8 @@
-// What a monitor sees at /healthz.
+// What a monitor sees at /healthz, and what callers see while the database is down.
 import keys
 import tasks
 import server/scenarios { anonymous, set_peer, wait }
-import ./shop { with_server }
+import ./shop { call_each_route, hire, with_server }
 
 with scenarios
 with Keys, keys.KeyChecks = shop.secrets()
@@ -63,5 +63,16 @@ test "however the database is lost, /healthz follows it within 10 seconds, there
     set_peer("sql", :ok)
     expect_to_settle_on(200)
     expect shop.works(shop.admin())
+  })
+}
+
+test "while the database is down, a good token gets 503 and not 401, and it works again afterward" {
+  with_server(() => {
+    ann = hire("ann", "sales")
+    set_peer("sql", :down)
+    expect call_each_route(ann).filter(((_, status)) => status != 503) == []
+
+    set_peer("sql", :ok)
+    expect scenarios.becomes_true(1m, () => ann.get("/jobs").status() == 200)
   })
 }

@@ -72,3 +72,13 @@ test "each try at issuing a token issues another, and ends the last" {
     expect replies.map(reply => works(with_token("pat", reply.text_at("token")))) == [false, true]
   })
 }
+
+test "a retry under an account's new token isn't done twice" {
+  with_server(() => {
+    acme = `{"name":"Acme","overrun_limit":5}`
+    first = hire("ann", "sales").with_header("idempotency-key", "k").post("/customers", acme)
+    renewed = shop.issue_token(admin(), 2)
+    expect renewed.with_header("idempotency-key", "k").post("/customers", acme).body == first.body
+    expect renewed.get("/customers").int_at("items.size") == 1
+  })
+}

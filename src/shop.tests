@@ -5,9 +5,11 @@ import keys { FakeKeys }
 import net
 import shlex
 import sql
+import tasks
 import server/db { Db }
 import server/scenarios {
-  HostProcess, Reply, TestClient, anonymous, as_user, becomes_true, start_command,
+  HostProcess, Reply, TestClient, anonymous, as_user, becomes_true, fill_in_path, served_routes,
+  start_command,
 }
 import server/test_db
 import ./database
@@ -86,11 +88,26 @@ pub fn hire_under(issuer: TestClient, name: Str, role: Str) -> TestClient {
   with_token(name, issuer.post("/accounts/{id}/token", "").text_at("token"))
 }
 
+pub fn issue_token(issuer: TestClient, account_id: Int) -> TestClient {
+  reply = issuer.post("/accounts/{account_id}/token", "")
+  expect reply.status() == 201
+  with_token("account {account_id}", reply.text_at("token"))
+}
+
 // Whether the client's token works. If it doesn't, it has to have ended.
 pub fn works(client: TestClient) -> Bool {
   status = client.get("/papers").status()
   expect status is 200 | 401
   status == 200
+}
+
+// Calls every route that needs a token, all at once, with nothing that it could act on.
+pub fn call_each_route(client: TestClient) -> List<(Text, Int)> {
+  routes = served_routes().filter(route => route.1 != "/healthz")
+  tasks.map_index(routes.size, at => {
+    (method, pattern) = routes[at]
+    ("{method} {pattern}", client.call(method, fill_in_path(pattern, ["99"])[0], `{}`).status())
+  })
 }
 
 // ## Papers and inks

@@ -1,14 +1,16 @@
-// Which values of ADMIN_TOKEN the server starts with.
+// Which values of ADMIN_TOKEN the server starts with, and what changing it does.
 import keys
 import shlex
 import system
-import server/scenarios { kill, start }
+import server/scenarios { TestClient, kill, start }
 import server/test_db
 import ./main
-import ./shop { with_token, works }
+import ./shop { admin, hire, issue_token, restart_with, with_server, with_token, works }
 
 with scenarios
 with Keys, keys.KeyChecks = shop.secrets()
+
+// ## Starting
 
 // The server has to exit with 2, and name the setting but not show its value. Returns the message.
 fn refusal_of(value: Str) -> Text {
@@ -22,7 +24,7 @@ fn refusal_of(value: Str) -> Text {
 
 // Starts the server, and returns whether the value works as a token.
 fn is_usable(value: Str) -> Bool {
-  start(["ADMIN_TOKEN={value}"])
+  restart_with(value)
   expect scenarios.becomes_true(
     10s,
     () => scenarios.anonymous().get("/healthz").end is :status(200),
@@ -32,8 +34,8 @@ fn is_usable(value: Str) -> Bool {
 
 test "a line feed or a space around ADMIN_TOKEN stops the start, and signs nobody out" {
   x = shop.admin_token
-  shop.with_server(() => {
-    pat = shop.hire("pat", "planner")
+  with_server(() => {
+    pat = hire("pat", "planner")
     kill()
     expect refusal_of("{x}\n").contains("control character")
     expect refusal_of("{x} ").contains("space")
@@ -79,5 +81,58 @@ test "ADMIN_TOKEN has 16 to 2,048 bytes of UTF-8" {
     expect refusal_of("x".repeat(2049)).contains("over 2,048 bytes")
     expect refusal_of(system.decode_file_name(concat(["x".repeat(16), [0xff]]))).contains("UTF-8")
     expect is_usable("é".repeat(8)) and is_usable("x".repeat(2048))
+  })
+}
+
+// ## Changing ADMIN_TOKEN
+
+const new_value: Str = "a new value for ADMIN_TOKEN"
+
+fn new_admin() -> TestClient { with_token("new admin", new_value) }
+
+test "changing ADMIN_TOKEN ends every chain, and leaves the accounts and their work" {
+  with_server(() => {
+    (a, p) = (hire("a", "admin"), hire("p", "planner"))
+    s = shop.hire_under(a, "s", "sales")
+    shop.stock_catalog()
+    sheet = shop.gang(2, []).save(p)
+    accounts = admin().get("/accounts")
+
+    restart_with(shop.admin_token)
+    expect works(a) and works(p) and works(s)
+
+    restart_with(new_value)
+    expect not [admin(), a, p, s].any(client => works(client))
+    expect a.post("/accounts", `{"name":"eve","role":"admin"}`).status() == 401
+    expect accounts.int_at("items.size") == 4 and new_admin().get("/accounts").body == accounts.body
+
+    renewed = issue_token(new_admin(), 3)
+    expect renewed.get("/sheets/1").body == sheet.body
+    restart_with(new_value)
+    expect works(renewed)
+
+    expect scenarios.count_writes_containing("Kraft") > 0
+    for value in [shop.admin_token, new_value] {
+      expect scenarios.count_writes_containing(value) == 0
+    }
+  })
+}
+
+test "a copy with a new ADMIN_TOKEN accepts nothing that a copy with the old one goes on to issue" {
+  with_server(() => {
+    kill()
+    first = shop.start_copy(shop.first_port, shop.admin_token)
+    a = hire("a", "admin")
+    _ = shop.start_copy(shop.second_port, new_value)
+    ended = [admin(), a, hire("b", "admin"), shop.hire_under(a, "s", "sales")]
+    expect not ended.any(client => works(client.with_port(shop.second_port)))
+
+    shop.stop_copy(first)
+    _ = shop.start_copy(shop.first_port, new_value)
+    expect not ended.any(client => works(client))
+    for issuer in [new_admin(), new_admin().with_port(shop.second_port)] {
+      renewed = issue_token(issuer, 2)
+      expect works(renewed) and works(renewed.with_port(shop.second_port))
+    }
   })
 }
