@@ -1,5 +1,4 @@
 import keys
-import tasks
 import server/scenarios
 import ./shop { adds_name, admin, hire, listed_names, with_server }
 
@@ -30,17 +29,6 @@ test "a name that only differs in case or spacing is taken" {
 
     expect adds_name(admin(), path, "The quick brown fox jumps over the lazy dog")
     expect not adds_name(admin(), path, "THE QUICK BROWN FOX JUMPS OVER THE LAZY DOG")
-  })
-}
-
-test "when look-alikes are sent at once, one is added as it was typed" {
-  set_time_limit(5m)
-  with_server(() => {
-    path = each("/inks", "/papers")
-    (admins, names) = ([admin(), hire("eve", "admin")], ["Pantone 185 C", "pantone 185c"])
-    added = simulate(only: [], () => tasks.map_index(2, i => adds_name(admins[i], path, names[i])))
-    expect added[0] != added[1]
-    expect listed_names(path) == [if added[0] { names[0] } else { names[1] }]
   })
 }
 

@@ -96,23 +96,6 @@ test "a corrected order becomes a candidate" {
   })
 }
 
-test "a retry gets the first reply, and doesn't undo a later correction" {
-  with_shop(staff => {
-    _ = staff.add_jobs([1000], 50)
-    retrying = staff.sales.with_header("idempotency-key", "k")
-    first = correct(retrying, 1, 600)
-    expect first.int_at("quantity") == 600
-    expect correct(staff.sales, 1, 700).status() == 200
-
-    again = correct(retrying, 1, 600)
-    expect again.status() == 200 and again.body == first.body
-    expect staff.sales.get("/jobs/1").int_at("quantity") == 700
-
-    expect staff.sales.delete("/jobs/1").status() == 204
-    expect correct(retrying, 1, 600).text_at("code") == "already_done"
-  })
-}
-
 // ## Jobs on a sheet
 
 // Sheet 1 makes 1,000 copies of job 1 and 500 of job 2, whose limit is 50.

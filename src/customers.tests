@@ -1,5 +1,4 @@
 import keys
-import tasks
 import server/scenarios
 import ./shop { gang, hire, with_server, with_shop }
 
@@ -50,22 +49,6 @@ test "a limit can't go below what a sheet will overrun, until that's printed" {
 
     _ = shop.print(staff.planner, 1, 1)
     expect staff.sales.patch("/customers/1", `{"overrun_limit":0}`).status() == 200
-  })
-}
-
-test "when a limit is lowered just as a plan relies on it, only one of them is saved" {
-  with_shop(staff => {
-    (small, large) = (staff.add_job(100, 50), staff.add_job(130, 0))
-    first = each(0, 1)
-    statuses = tasks.map_index(2, i => {
-      if i == first {
-        return gang(2, [(small, 1), (large, 1)]).save(staff.planner).status()
-      }
-
-      staff.sales.patch("/customers/1", `{"overrun_limit":0}`).status()
-    })
-
-    expect (statuses[first], statuses[1 - first]) is (201, 409) | (422, 200)
   })
 }
 

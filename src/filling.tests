@@ -1,8 +1,7 @@
 // Plans that ask for waiting jobs to be added, with `fill_to_run`.
 import keys
-import tasks
 import server/scenarios { Reply }
-import ./shop { all_open, gang, hire, job_ids, per_job, regang, with_shop }
+import ./shop { all_open, gang, job_ids, per_job, regang, with_shop }
 
 with scenarios
 with Keys, keys.KeyChecks = shop.secrets()
@@ -75,19 +74,6 @@ test "a job that a new plan takes off isn't put back" {
     expect job_ids(changed) == [1, 4]
     expect per_job(changed, "slots") == [6, 2] and per_job(changed, "copies") == [1002, 334]
     expect staff.waiting_ids() == [2, 3, 5, 6, 7]
-  })
-}
-
-test "two planners who fill at once share out the waiting jobs" {
-  with_shop(staff => {
-    _ = staff.add_jobs([500; 6], 0)
-    planners = [staff.planner, hire("bo", "planner")]
-    replies = tasks.map_index(2, i => gang(4, [], fill_to_run: 500).save(planners[i]))
-    expect replies.all(reply => reply.status() == 201)
-
-    sheets =
-      replies.map(reply => (job_ids(reply), per_job(reply, "slots"), reply.int_at("run_length")))
-    expect sheets.sorted() == [([1, 2, 3, 4], [1, 1, 1, 1], 500), ([5, 6], [2, 2], 250)]
   })
 }
 

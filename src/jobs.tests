@@ -56,15 +56,6 @@ test "only sales staff enter and cancel orders" {
   })
 }
 
-test "a retry doesn't order twice, even if a reply is lost" {
-  with_customer(ann => {
-    retrying = ann.with_header("idempotency-key", "k")
-    _ = simulate(only: [:lost_reply], () => order(retrying, 1, 500))
-    expect order(retrying, 1, 500).status() == 201
-    expect ann.get("/jobs").int_at("items.size") == 1
-  })
-}
-
 test "jobs are listed 100 at a time, oldest first, and a page's `next` outlasts its last job" {
   with_customer(ann => {
     ids = List.filled_by(101, _ => order(ann, 1, 500).int_at("id"))

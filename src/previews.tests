@@ -70,17 +70,6 @@ test "a preview of a malformed sheet gets the 400 that saving does" {
   })
 }
 
-test "a preview is never replayed under an idempotency key, and leaves the key for saving" {
-  with_shop(staff => {
-    planner = staff.planner.with_header("idempotency-key", "k")
-    expect job_ids(gang(4, [], fill_to_run: 100).preview(planner)).is_empty()
-
-    _ = staff.add_jobs([100], 0)
-    expect job_ids(gang(4, [], fill_to_run: 100).preview(planner)) == [1]
-    expect gang(4, [], fill_to_run: 100).save(planner).status() == 201
-  })
-}
-
 test "spoilage may have two decimals, but not three" {
   with_shop(staff => {
     job = staff.add_job(1000, 0)

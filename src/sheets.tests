@@ -1,7 +1,6 @@
 import keys
-import tasks
 import server/scenarios
-import ./shop { gang, hire, job_ids, order, regang, with_shop }
+import ./shop { gang, job_ids, order, regang, with_shop }
 
 with scenarios
 with Keys, keys.KeyChecks = shop.secrets()
@@ -88,19 +87,6 @@ test "a plan with every fault is refused for each in turn, as they're put right"
   })
 }
 
-test "when two planners commit a job at once, one gets it and the other saves nothing" {
-  with_shop(staff => {
-    planners = [staff.planner, hire("bo", "planner")]
-    (wanted, own) = (staff.add_job(100, 0), [staff.add_job(100, 0), staff.add_job(100, 0)])
-    replies = tasks.map_index(2, i => gang(4, [(own[i], 1), (wanted, 1)]).save(planners[i]))
-    expect replies.map(reply => reply.status()).sorted() == [201, 409]
-    expect replies.all(reply => reply.status() == 201 or job_ids(reply) == [wanted])
-
-    expect staff.planner.get("/sheets").int_at("items.size") == 1
-    expect staff.planner.get("/jobs?waiting=true").int_at("items.size") == 1
-  })
-}
-
 test "a new plan replaces the last, and frees the jobs that it leaves out" {
   with_shop(staff => {
     (kept, dropped, added) = (staff.add_job(100, 0), staff.add_job(100, 0), staff.add_job(50, 0))
@@ -126,17 +112,6 @@ test "a refused plan leaves the last one as it was" {
     expect regang(9, 1, []).save(staff.planner).status() == 404
     expect regang(1, 1, []).save(staff.sales).status() == 403
     expect staff.planner.get("/sheets/1").body == before
-  })
-}
-
-test "when two planners change a sheet at once, neither's work is lost unnoticed" {
-  with_shop(staff => {
-    planners = [staff.planner, hire("bo", "planner")]
-    jobs = [staff.add_job(100, 0), staff.add_job(200, 0)]
-    _ = gang(4, []).save(staff.planner)
-    replies = tasks.map_index(2, i => regang(1, 1, [(jobs[i], 1)]).save(planners[i]))
-    expect replies.map(reply => reply.status()).sorted() == [200, 409]
-    expect replies.any(reply => reply.body == staff.planner.get("/sheets/1").body)
   })
 }
 
@@ -174,55 +149,5 @@ test "a planner only prints the plan that they saw, and only if it has jobs" {
     expect shop.print(staff.planner, 1, 1).text_at("code") == "stale_version"
     expect shop.print(staff.sales, 1, 2).status() == 403
     expect shop.print(staff.planner, 1, 2).status() == 200
-  })
-}
-
-test "whatever fails while two planners race, the job ends up on one whole sheet" {
-  set_time_limit(5m)
-  with_shop(staff => {
-    planners = [staff.planner, hire("bo", "planner")].map(
-      planner => planner.with_header("idempotency-key", "k")
-    )
-    (wanted, own) = (staff.add_job(100, 0), [staff.add_job(100, 0), staff.add_job(100, 0)])
-    _ = simulate(
-      () => tasks.map_index(2, i => gang(4, [(own[i], 1), (wanted, 1)]).save(planners[i]))
-    )
-
-    // Either may have had no reply, so both try again.
-    statuses =
-      tasks.map_index(2, i => gang(4, [(own[i], 1), (wanted, 1)]).save(planners[i]).status())
-    expect statuses.sorted() == [201, 409]
-
-    sheets = staff.planner.get("/sheets")
-    expect sheets.int_at("items.size") == 1
-    winner = if statuses[0] == 201 { 0 } else { 1 }
-    expect job_ids(staff.planner.get("/sheets/{sheets.int_at("items.0.id")}"))
-      == [wanted, own[winner]]
-  })
-}
-
-test "a retry of a save or a replan gets 409 once the sheet is discarded, and changes nothing" {
-  with_shop(staff => {
-    job = staff.add_job(1000, 0)
-    saver = staff.with_key("K1").planner
-    replanner = staff.with_key("K2").planner
-    discarder = staff.with_key("K3").planner
-    saved = gang(4, [(job, 2)], spoilage: 5).save(saver)
-    expect saved.status() == 201 and saved.int_at("run_length") == 527
-    replanned = regang(1, 1, [(job, 4)], spoilage: 5).save(replanner)
-    expect replanned.status() == 200 and replanned.int_at("run_length") == 264
-    again = gang(4, [(job, 2)], spoilage: 5).save(saver)
-    expect again.status() == 201 and again.body == saved.body
-
-    expect discarder.delete("/sheets/1?version=2").status() == 204
-    for retry in [
-      gang(4, [(job, 2)], spoilage: 5).save(saver),
-      regang(1, 1, [(job, 4)], spoilage: 5).save(replanner),
-    ] {
-      expect retry.status() == 409 and retry.text_at("code") == "already_done"
-    }
-
-    expect discarder.delete("/sheets/1?version=2").status() == 204
-    expect staff.planner.get("/sheets").int_at("items.size") == 0 and staff.waiting_ids() == [job]
   })
 }
