@@ -8,7 +8,7 @@ import subprocess
 import time
 from concurrent.futures import ThreadPoolExecutor
 
-from service import ADMIN, PORT, call, ok, server
+from service import ADMIN, PORT, call, ok, psql, server
 
 # Adds 100,000 admins. The nth has the token that `token_in` gives, issued under that of {issuer}.
 # Each is sealed by the ADMIN_TOKEN whose hash is {root}.
@@ -73,7 +73,7 @@ def race_for_name(pool, admins, path, n):
 def end_large_tree(method, pad, issuer):
     path = f"/accounts/{add_admin() + 1}/token"
     tree = TREE.format(pad=pad, issuer=issuer, root=hashlib.sha256(ADMIN.encode()).hexdigest())
-    subprocess.run(["psql", "-Xqc", tree, os.environ["DATABASE_URL"]], check=True)
+    psql(tree)
     last = token_in(pad, 100_000)
     assert call(last, "POST", path)[1]["code"] == "own_issuer"
 

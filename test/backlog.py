@@ -1,30 +1,19 @@
 #!/usr/bin/env python3
 """Planners ask at once what could fill the widest sheet, behind a large backlog that doesn't fit."""
-import os
-import subprocess
 from concurrent.futures import ThreadPoolExecutor
 
-from service import ADMIN, hire, ok, server
-
-BACKLOG = """
-    insert into job (customer_id, title, quantity, paper_id, ink_ids)
-    select 1, 'Flyers', 1000003, 1, array[1] from generate_series(1, 100000);
-    analyze job
-"""
+from service import hire, insert_jobs, ok, one_slot_each, order, psql, server, stock_shop
 
 with server(), ThreadPoolExecutor(16) as pool:
     sales, planners = hire("sales"), [hire("planner") for _ in range(16)]
-    ok(ADMIN, "POST", "/papers", {"name": "Silk"})
-    ok(ADMIN, "POST", "/inks", {"name": "Black"})
-    ok(sales, "POST", "/customers", {"name": "Acme", "overrun_limit": 0})
-    setup = {"paper_id": 1, "ink_ids": [1]}
-    cards = {"customer_id": 1, "title": "Cards", "quantity": 100, **setup}
+    setup = stock_shop(sales, {"Acme": 0})
 
-    jobs = [{"job_id": ok(sales, "POST", "/jobs", cards)["id"], "slots": 1}]
+    jobs = one_slot_each([order(sales, setup)])
     sheet = {"slots": 1000, "spoilage_percent": 5, "jobs": jobs, **setup}
     ok(planners[0], "POST", "/sheets", sheet)
-    subprocess.run(["psql", "-Xqc", BACKLOG, os.environ["DATABASE_URL"]], check=True)
-    fitting = ok(sales, "POST", "/jobs", cards)["id"]
+    insert_jobs(setup, 100_000, 1, 1_000_003)
+    psql("analyze job")
+    fitting = order(sales, setup)
 
     def candidates(planner):
         found, query = [], ""

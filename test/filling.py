@@ -1,27 +1,10 @@
 #!/usr/bin/env python3
 """Sends the largest plans with open jobs and filling, and has many planners fill at once."""
-import os
-import subprocess
-import time
 from concurrent.futures import ThreadPoolExecutor
 
-from service import ADMIN, PORT, call, hire, ok, server
+from service import ADMIN, BILLION, PORT, hire, insert_jobs, jobs_on, ok, server, stock_shop, timed
 
-BILLION = 1_000_000_000
 LOOSE, EXACT = 1, 2  # customers
-
-
-def timed(what, *request):
-    started = time.monotonic()
-    status, reply = call(*request)
-    seconds = time.monotonic() - started
-    print(f"{what}: {status} in {seconds:.2f} s")
-    assert seconds < 10
-    return status, reply
-
-
-def jobs_on(sheet):
-    return [job["job_id"] for job in sheet["jobs"]]
 
 
 def left_open(job_ids):
@@ -30,23 +13,11 @@ def left_open(job_ids):
 
 with server(PORT), server(PORT + 1), ThreadPoolExecutor(24) as pool:
     sales, planner = hire("sales"), hire("planner")
-    inks = [ok(ADMIN, "POST", "/inks", {"name": f"Ink {n}"})["id"] for n in range(32)]
-    ok(sales, "POST", "/customers", {"name": "Loose", "overrun_limit": BILLION})
-    ok(sales, "POST", "/customers", {"name": "Exact", "overrun_limit": 0})
+    setup = stock_shop(sales, {"Loose": BILLION, "Exact": 0}, ink_count=32)
 
     def on_new_paper(name, slots=1000):
         paper_id = ok(ADMIN, "POST", "/papers", {"name": name})["id"]
-        return {"paper_id": paper_id, "ink_ids": inks, "slots": slots, "spoilage_percent": 0}
-
-    def order(sheet, count, customer_id, quantity):
-        """`quantity` is SQL, in which n counts the orders. Returns their ids."""
-        insert = f"""
-            insert into job (customer_id, title, quantity, paper_id, ink_ids)
-            select {customer_id}, 'Cards', {quantity}, {sheet["paper_id"]}, array{inks}
-            from generate_series(1, {count}) n returning id
-        """
-        ids = subprocess.check_output(["psql", "-XqAtc", insert, os.environ["DATABASE_URL"]])
-        return sorted(map(int, ids.split()))
+        return {**setup, "paper_id": paper_id, "slots": slots, "spoilage_percent": 0}
 
     def preview_and_save(what, body, sheet_id=None):
         path = "/sheets" if sheet_id is None else f"/sheets/{sheet_id}"
@@ -58,8 +29,8 @@ with server(PORT), server(PORT + 1), ThreadPoolExecutor(24) as pool:
 
     # Each of these has a stretch of runs for every number of slots.
     sheet = on_new_paper("Wide")
-    wide = order(sheet, 3000, LOOSE, f"{BILLION} - n * 1009")
-    tiny = order(sheet, 1, EXACT, 1)
+    wide = insert_jobs(sheet, 3000, LOOSE, f"{BILLION} - n * 1009")
+    tiny = insert_jobs(sheet, 1, EXACT, 1)
     refusal = preview_and_save("conflict", {**sheet, "jobs": left_open(wide[:999] + tiny)})
     assert refusal["code"] == "no_slot_choice" and jobs_on(refusal) == wide[:1] + tiny
 
@@ -79,10 +50,10 @@ with server(PORT), server(PORT + 1), ThreadPoolExecutor(24) as pool:
 
     # The 2,000th job is tried, and the next isn't. Those listed or taken off don't count.
     sheet = on_new_paper("Deep", slots=4)
-    taken_off, listed = order(sheet, 2, EXACT, 100)
+    taken_off, listed = insert_jobs(sheet, 2, EXACT, 100)
     first = ok(planner, "POST", "/sheets", {**sheet, "jobs": left_open([taken_off])})
-    order(sheet, 1999, EXACT, 1_000_003)
-    last_tried, _ = order(sheet, 2, EXACT, 100)
+    insert_jobs(sheet, 1999, EXACT, 1_000_003)
+    last_tried, _ = insert_jobs(sheet, 2, EXACT, 100)
     plan = {**plan, "jobs": left_open([listed]), "fill_to_run": 100}
     deep = preview_and_save("2,000 tried", plan, first["id"])
     assert jobs_on(deep) == [listed, last_tried] and deep["fill_cut_short"] is True
@@ -91,7 +62,7 @@ with server(PORT), server(PORT + 1), ThreadPoolExecutor(24) as pool:
     planners = [hire("planner") for _ in range(24)]
     for slots in (4, 21, 200):
         body = {**on_new_paper(f"Busy {slots}", slots), "fill_to_run": 500}
-        waiting = order(body, 24 * slots + 2000, EXACT, 500)
+        waiting = insert_jobs(body, 24 * slots + 2000, EXACT, 500)
         replies = list(pool.map(
             lambda at: timed("race", planners[at], "POST", "/sheets", body, PORT + at % 2), range(24)
         ))

@@ -1,39 +1,22 @@
 #!/usr/bin/env python3
 """Sends the largest sheet, orders, correction and page of candidates that the limits allow."""
-import time
+from service import BILLION, hire, ok, one_slot_each, order, server, stock_shop, timed
 
-from service import ADMIN, call, hire, ok, server
-
-BILLION = 1_000_000_000
-
-
-def timed(what, *request):
-    started = time.monotonic()
-    reply = call(*request)
-    print(f"{what}: {reply[0]} in {time.monotonic() - started:.2f} s")
-    return reply
-
+LONGEST_NAME = "é" * 200
 
 with server():
     sales, planner = hire("sales"), hire("planner")
-    ok(ADMIN, "POST", "/papers", {"name": "Silk"})
-    inks = [ok(ADMIN, "POST", "/inks", {"name": f"Ink {n}"})["id"] for n in range(32)]
-    ok(sales, "POST", "/customers", {"name": "é" * 200, "overrun_limit": BILLION})
-    ok(sales, "POST", "/customers", {"name": "Exact", "overrun_limit": 0})
-    setup = {"paper_id": 1, "ink_ids": inks}
+    setup = stock_shop(sales, {LONGEST_NAME: BILLION, "Exact": 0}, ink_count=32)
 
-    def order(customer_id, quantity):
-        job = {"customer_id": customer_id, "title": "é" * 200, "quantity": quantity, **setup}
-        return {"job_id": ok(sales, "POST", "/jobs", job)["id"], "slots": 1}
-
-    jobs = [order(1, BILLION - n) for n in range(1000)]
+    jobs = one_slot_each(order(sales, setup, BILLION - n, title=LONGEST_NAME) for n in range(1000))
     sheet = {"slots": 1000, "spoilage_percent": 99.99, **setup}
     ok(planner, "POST", "/sheets", sheet)
 
     status, page = timed("candidates", planner, "GET", "/sheets/1/candidates")
     assert [len(item["options"]) for item in page["items"]] == [1000] * 100
 
-    clashing = {**sheet, "jobs": jobs[:999] + [order(2, 1)]}
+    tiny = order(sales, setup, 1, customer_id=2, title=LONGEST_NAME)
+    clashing = {**sheet, "jobs": jobs[:999] + one_slot_each([tiny])}
     status, refusal = timed("conflict", planner, "POST", "/sheets", clashing)
     assert status == 422 and len(refusal["jobs"]) == 1000
 

@@ -3,21 +3,16 @@
 their own, while sales staff cancel them. Each job goes to one."""
 from concurrent.futures import ThreadPoolExecutor
 
-from service import ADMIN, PORT, call, hire, ok, server
+from service import (
+    PORT, call, hire, jobs_on, ok, one_slot_each, order, read_sheet, server, stock_shop,
+)
 
 with server(PORT), server(PORT + 1), ThreadPoolExecutor(8) as pool:
     sales, planners = hire("sales"), [hire("planner") for _ in range(8)]
-    ok(ADMIN, "POST", "/papers", {"name": "Silk"})
-    ok(ADMIN, "POST", "/inks", {"name": "Black"})
-    ok(sales, "POST", "/customers", {"name": "Acme", "overrun_limit": 0})
-    setup = {"paper_id": 1, "ink_ids": [1]}
-
-    def order():
-        job = {"customer_id": 1, "title": "Cards", "quantity": 100, **setup}
-        return ok(sales, "POST", "/jobs", job)["id"]
+    setup = stock_shop(sales, {"Acme": 0})
 
     def shares(job_ids):
-        return {"spoilage_percent": 5, "jobs": [{"job_id": each, "slots": 1} for each in job_ids]}
+        return {"spoilage_percent": 5, "jobs": one_slot_each(job_ids)}
 
     def plan(at, job_ids):
         sheet = {"slots": 4, **shares(job_ids), **setup}
@@ -27,15 +22,9 @@ with server(PORT), server(PORT + 1), ThreadPoolExecutor(8) as pool:
         body = {"version": sheet["version"], **shares(job_ids)}
         return call(planners[at], "PUT", f"/sheets/{sheet['id']}/plan", body, PORT + at % 2)
 
-    def jobs_on(sheet):
-        return [job["job_id"] for job in sheet["jobs"]]
-
-    def read(sheet):
-        return ok(sales, "GET", f"/sheets/{sheet['id']}")
-
     def race_around_ring(send):
         """Each wants a job that the planner before them wants, and one that the next does."""
-        ring = [order() for _ in range(8)]
+        ring = [order(sales, setup) for _ in range(8)]
         replies = list(pool.map(lambda at: send(at, [ring[at], ring[at - 1]]), range(8)))
 
         promised = {}
@@ -54,26 +43,27 @@ with server(PORT), server(PORT + 1), ThreadPoolExecutor(8) as pool:
 
     def race_with_cancel(sheet):
         """The plan and the cancel go to different copies of the server."""
-        wanted = order()
+        wanted = order(sales, setup)
         planning = pool.submit(replan, 0, sheet, [wanted])
         canceling = pool.submit(call, sales, "DELETE", f"/jobs/{wanted}", None, PORT + 1)
         (planned, plan_reply), (canceled, cancel_reply) = planning.result(), canceling.result()
 
         if planned == 200:
             assert (canceled, cancel_reply["code"]) == (409, "job_committed"), cancel_reply
-            assert read(sheet) == plan_reply and jobs_on(plan_reply) == [wanted]
+            assert read_sheet(sales, sheet) == plan_reply and jobs_on(plan_reply) == [wanted]
         else:
             assert (planned, plan_reply["code"], canceled) == (400, "unknown_job", 204), plan_reply
-            assert read(sheet) == sheet and call(sales, "GET", f"/jobs/{wanted}")[0] == 404
+            assert read_sheet(sales, sheet) == sheet
+            assert call(sales, "GET", f"/jobs/{wanted}")[0] == 404
 
     for _ in range(20):
         assert {status for status, _ in race_around_ring(plan)} == {201, 409}
 
-    sheets = [plan(at, [order()])[1] for at in range(8)]
+    sheets = [plan(at, [order(sales, setup)])[1] for at in range(8)]
     for _ in range(20):
         replies = race_around_ring(lambda at, job_ids: replan(at, sheets[at], job_ids))
         sheets = [reply if status == 200 else old for (status, reply), old in zip(replies, sheets)]
-        assert [read(sheet) for sheet in sheets] == sheets
+        assert [read_sheet(sales, sheet) for sheet in sheets] == sheets
 
     for _ in range(50):
-        race_with_cancel(read(sheets[0]))
+        race_with_cancel(read_sheet(sales, sheets[0]))
