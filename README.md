@@ -1,30 +1,43 @@
 # Gang Run Sheet Planner
 
-An HTTP service on Postgres that combines print jobs on shared press sheets. Sales staff enter
-orders and overrun limits. Planners list a sheet's jobs and say how much spoilage they expect. The
-service chooses any slots that they leave open, and finds the shortest run that suits every order, or
-names the jobs that conflict. It can also fill the sheet with waiting jobs, and preview a plan.
+Print shops save money by *ganging* jobs, which means printing several customers' pieces side by side
+on one sheet. This HTTP service, which keeps its data in Postgres, plans those sheets. Sales staff enter
+the orders, planners choose which ones share a sheet, and the service works out how many sheets to print.
 
-## Running it
+## How a run is worked out
 
-`stet release` builds the server as out/main. It needs Postgres 14 or later, and makes its own
-tables. Any number of copies can share a database.
+Each order is a *job*, for some quantity on one paper with a set of inks. It's *waiting* until a planner
+puts it on a sheet that has the same paper and inks. Each customer has an *overrun limit*, which is the
+most extra copies of an order that they'll accept.
 
-    export DATABASE_URL=postgres://user:password@localhost/gang_run
-    export ADMIN_TOKEN=$(openssl rand -hex 16)    # only the first time
-    out/main    # listens on 127.0.0.1:8080, unless HOST or PORT is set
+A sheet is divided into equal *slots*, and each job on it takes one or more. The *run* is how many times
+the sheet is printed. The planner gives the *spoilage*, which is the percentage of the run that they
+expect to be ruined, and the number of spoiled sheets is rounded up. Each good sheet gives a job one copy
+for each slot that it has.
 
-**Keep ADMIN_TOKEN's value between starts, and give every copy the same one.** Changing it signs
-everyone out (see Tokens). It's an environment variable, with 16 to 2,048 bytes of UTF-8. It can't
-begin or end with a space, or have a control character such as a line feed or a tab, since no request
-could send it. Given any other value, the service says why and exits with 2, before it touches the
-database.
+A run *suits* a job if it makes at least the quantity ordered, and at most that plus the overrun limit.
+The service finds the shortest run that suits every job on the sheet. If there's none, it refuses the
+plan and names the jobs that conflict.
 
-With the same ADMIN_TOKEN, on an empty database:
+## Planning a first sheet
+
+You need Stet, Postgres 14 or later, and curl 7.82 or later. From the project's folder, this starts the
+service on a development database of its own. ADMIN_TOKEN is the first admin's token.
+
+    export ADMIN_TOKEN=$(openssl rand -hex 16)
+    URL=http://127.0.0.1:8080
+    stet run > service.log 2>&1 &
+    until curl -s $URL/healthz; do sleep 1; done
+
+The first build takes a minute or two, and the last line then prints `ok`. Run the rest in the same
+shell. Its ids are those of an empty database.
+
+First the admin adds Ann in sales and Pat the planner, and stocks a paper and an ink. Ann then enters a
+customer who accepts 50 extra copies, and two orders, which become jobs 1 and 2.
 
 ```sh
-get() { curl -s "127.0.0.1:8080$2" -H "Authorization: Bearer $1"; echo; }
-post() { curl -s "127.0.0.1:8080$2" -H "Authorization: Bearer $1" --json "$3"; echo; }
+get() { curl -s "$URL$2" -H "Authorization: Bearer $1"; echo; }
+post() { curl -s "$URL$2" -H "Authorization: Bearer $1" --json "$3"; echo; }
 
 post $ADMIN_TOKEN /accounts '{"name": "Ann", "role": "sales"}'
 post $ADMIN_TOKEN /accounts '{"name": "Pat", "role": "planner"}'
@@ -36,33 +49,60 @@ post $ADMIN_TOKEN /inks '{"name": "Black"}'
 post $ANN /customers '{"name": "Acme", "overrun_limit": 50}'
 post $ANN /jobs '{"customer_id": 1, "title": "Cards", "quantity": 1000, "paper_id": 1, "ink_ids": [1]}'
 post $ANN /jobs '{"customer_id": 1, "title": "Tags", "quantity": 450, "paper_id": 1, "ink_ids": [1]}'
-
-# The run is 527 sheets, of which 27 spoil. Job 2 is then offered one slot.
-post $PAT /sheets '{"paper_id": 1, "ink_ids": [1], "slots": 4, "spoilage_percent": 5,
-  "jobs": [{"job_id": 1, "slots": 2}]}'
-get $PAT /sheets/1/candidates
-
-# Leave the slots to the service, and let it add waiting jobs. Job 1 gets two slots, and job 2 one.
-# This saves nothing. To save it, send the same body to PUT /sheets/1/plan.
-post $PAT /sheets/1/preview '{"version": 1, "spoilage_percent": 5, "jobs": [{"job_id": 1}],
-  "fill_to_run": 600}'
 ```
 
-### Upgrading
+Pat tries giving each job two of a sheet's four slots. That's refused with 422, since a run long enough
+for the cards would make far too many tags. The reply has the runs that would suit each job.
 
-- Stop the older copies as you upgrade. One from before tokens were tied to ADMIN_TOKEN would accept
-  those of any value, and the tokens that it issued wouldn't work on a new copy. It won't start again
-  afterward.
-- The upgrade signs nobody out. Existing tokens count as issued under the value that the upgraded
-  service **first starts with**. So to end them, start it once with the old value, and then change that.
-- **If any of your tokens are from before the service recorded chains, change ADMIN_TOKEN after
-  upgrading.** Otherwise a dismissed admin can return through a token that they issued back then.
+```sh
+post $PAT /sheets '{"paper_id": 1, "ink_ids": [1], "slots": 4, "spoilage_percent": 5,
+  "jobs": [{"job_id": 1, "slots": 2}, {"job_id": 2, "slots": 2}]}'
+```
+```json
+{"error": "No run length covers these jobs within their overrun limits.", "code": "no_run_length",
+ "jobs": [{"job_id": 1, "shortest_run": 527, "longest_run": 553},
+          {"job_id": 2, "shortest_run": 237, "longest_run": 264}]}
+```
 
-## How a run is worked out
+So Pat saves a sheet with just the cards. Its run is 527, of which 27 spoil and 500 give two copies each.
+It's sheet 2, since the refusal used up an id.
 
-A sheet has equal slots, and each good sheet gives a job one copy for each slot that it has. Spoiled
-sheets are the run length times the spoilage, rounded up. A run *suits* a job if its copies are at
-least the quantity ordered, and at most that plus the customer's overrun limit.
+```sh
+post $PAT /sheets '{"paper_id": 1, "ink_ids": [1], "slots": 4, "spoilage_percent": 5,
+  "jobs": [{"job_id": 1, "slots": 2}]}'
+```
+```json
+{"id": 2, "version": 1, "is_printed": false, "paper_id": 1, "ink_ids": [1], "slots": 4,
+ "spoilage_percent": 5.00, "run_length": 527, "empty_slots": 2,
+ "jobs": [{"job_id": 1, "slots": 2, "copies": 1000, "overrun": 0}]}
+```
+
+Pat asks which waiting jobs could use the empty slots. These are the sheet's *candidates*. The tags fit
+on one slot, with the same run.
+
+```sh
+get $PAT /sheets/2/candidates
+```
+```json
+{"items": [{"job_id": 2, "quantity": 450, "options": [{"slots": 1, "run_length": 527}]}]}
+```
+
+Pat can also leave the slots to the service, and let it add waiting jobs while the run stays within 600.
+This request is a preview, so it saves nothing. Sending the same body to `PUT /sheets/2/plan` saves it.
+
+```sh
+post $PAT /sheets/2/preview '{"version": 1, "spoilage_percent": 5, "jobs": [{"job_id": 1}],
+  "fill_to_run": 600}'
+```
+```json
+{"paper_id": 1, "ink_ids": [1], "slots": 4, "spoilage_percent": 5.00, "run_length": 527,
+ "empty_slots": 1,
+ "jobs": [{"job_id": 1, "slots": 2, "copies": 1000, "overrun": 0},
+          {"job_id": 2, "slots": 1, "copies": 500, "overrun": 50}],
+ "fill_cut_short": false}
+```
+
+To stop the service, run `kill %1`.
 
 ## Choosing slots, filling and previewing
 
@@ -76,8 +116,8 @@ the last listed to the first, and drops each if no choice works for those that w
 `fill_to_run`, from 1 to 1,000,000,000, is the longest run that the planner will accept to get more
 jobs on, spoiled sheets included.
 
-- The listed jobs are judged first, as they would be without it. If they alone need a longer run, the
-  plan is accepted with nothing added.
+- The listed jobs are judged first, as they would be without it. So **`fill_to_run` doesn't limit
+  them.** If they alone need a longer run, the plan is accepted with nothing added, and no warning.
 - The service then tries the unlisted waiting jobs with the sheet's paper and inks, oldest first, and
   **2,000 at most**. It adds each as an open job if the plan would then be accepted with a run of at
   most `fill_to_run`. All open jobs' slots are chosen afresh each time.
@@ -90,6 +130,18 @@ A null for `slots` or `fill_to_run` counts as leaving it out.
 A preview gives the refusal that saving would, or else 200 with the sheet that saving would show,
 without `id`, `version` and `is_printed`. It changes nothing and reserves nothing.
 
+## Printing
+
+Saving a plan commits its jobs, so no other sheet can have them. Until the sheet is marked as printed, a
+planner can give it a new plan or discard it.
+
+**Printing can't be undone,** even if the wrong sheet was marked or the run was ruined. The sheet can't
+be discarded, and its jobs can't be canceled or planned again. To print such an order again, enter it
+as a new one, which joins the back of the line. The first still shows as printed.
+
+A customer's overrun limit can't be lowered below what an unprinted sheet overruns. The refusal names
+the jobs, so that a planner can replan them first. A printed sheet doesn't hold the limit up.
+
 ## Correcting an order
 
 Sales staff can change a job's quantity and title. It keeps its id, its place among the oldest, and any
@@ -97,9 +149,13 @@ sheet and slots. That sheet keeps its run length and its version, and shows the 
 the new quantity. Its run may then be longer than it needs, until it's next planned.
 
 So a job on a sheet can only be given a quantity that the run still suits. With 500 copies planned and
-a limit of 50, that's 450 to 500. More gets `run_too_short`, and fewer gets `over_limit`. A planner then
-has to take the job off first, and it still keeps its id and its place. Any change to a printed job,
-even to its title, gets `sheet_printed`.
+a limit of 50, that's 450 to 500. More gets `run_too_short`, and fewer gets `over_limit`. The job that
+sets a run has few spare copies or none, so even ten more will often be refused.
+
+A planner then has to take the job off first. It still keeps its id and its place, but while it's
+waiting, another planner's fill may take it before it's corrected.
+
+Any change to a printed job gets `sheet_printed`, so a mistake in its title is there for good.
 
 ## Routes
 
@@ -126,13 +182,14 @@ seconds to reply, so give a monitor a longer timeout than that.
 | `GET /papers`, `/inks`, `/customers`, `/jobs`, `/sheets` | anyone | For jobs, `?customer_id=` and `?waiting=true` |
 | `GET /customers/:id`, `/jobs/:id`, `/sheets/:id` | anyone | |
 
-Saving a plan commits its jobs. A list has up to 100 `items`, oldest first. Pass `?limit=` for fewer,
+A list has up to 100 `items`, oldest first. Pass `?limit=` with 1 to 100 for another size of page,
 and its `next` as `?after=` for more. A page of candidates looks at up to 2,000 waiting jobs with the
 sheet's paper and inks, so it may be short or even empty. The list only ends when there's no `next`.
 
 A write can be retried safely under an `Idempotency-Key` header, apart from issuing a token. Each try
-at that issues another, and ends the last. A retry gets the first reply, or 409 `already_done` if the
-sheet that it saved has since been discarded, or the job that it entered or corrected has been canceled.
+at that issues another, and ends the last. A retry gets the first reply, unless it's `already_done`
+(below). Each account has its own keys. A refusal isn't kept, so a refused request can be sent again
+under the same key.
 
 A refusal has an `error` to read. These also have a `code`, and some list the `jobs` at fault:
 
@@ -147,9 +204,27 @@ A refusal has an `error` to read. These also have a `code`, and some list the `j
 | 409 | `over_limit` | A customer's new limit is below what an unprinted sheet will overrun, or a job's new quantity is too far below its copies | yes |
 | 409 | `run_too_short` | A job's new quantity is more than its sheet makes of it | yes |
 | 409 | `stale_version` | The sheet has changed since that `version` | |
+| 409 | `sheet_printed` | The sheet, or the sheet of the job to be corrected, has been printed | |
+| 409 | `sheet_empty` | The sheet to be printed has no jobs | |
+| 409 | `already_done` | This is a retry, and the sheet that it saved or replanned has since been discarded, or the job that it entered or corrected has been canceled | |
+| 409 | `key_reused` | The caller has already used this `Idempotency-Key` for a different request | |
 | 409 | `fixed_token` | The token to be replaced or revoked is account 1's | |
 | 409 | `own_issuer` | The token to be replaced is further up the caller's own chain | |
-| 409 | `sheet_printed`, `sheet_empty`, `name_taken` | | |
+| 409 | `name_taken` | The name matches that of another paper, or of another ink | |
+
+## Names of papers and inks
+
+A new name gets 409 `name_taken` if it equals an existing one when the case of the letters A to Z is
+ignored, and all spaces (U+0020), no-break spaces (U+00A0), tabs, carriage returns and line feeds are
+left out. So "SILK350" matches "Silk 350". Any other difference makes another name, as in "Silk-350",
+or "Écru" and "écru". Papers are compared with papers, and inks with inks.
+
+So one stock can still be entered twice, as when a pasted name has a narrow no-break space (U+202F) or a
+zero-width space (U+200B). Jobs on the two papers can't share a sheet, and no route renames or removes
+a paper or an ink.
+
+A name is stored and shown as it was typed. Look-alikes that an earlier version let in stay separate
+and usable.
 
 ## Tokens
 
@@ -158,7 +233,8 @@ token issued under it ends too, and so on down the chain. Those accounts and the
 they can be given new tokens. Only how an account's present token was issued counts.
 
 - An admin may replace their own token. The new one counts as issued under whatever the old one was,
-  and any others issued under the old one end.
+  and any others issued under the old one end. So **renewing your own token signs out everyone that you
+  gave one to.** If the reply is lost, a retry gets 401, and you need another admin to give you a token.
 - An admin can't replace a token further up their own chain. They may revoke it, which ends their own.
 - Account 1 has ADMIN_TOKEN alone, which only ends when that setting is changed. Both token routes
   refuse that account, and a token that an earlier version issued for it no longer works.
@@ -177,128 +253,75 @@ Accounts and work stay, and the new value can issue new tokens.
 - The database never holds the value. It has hashes against which a guess could be checked, so choose
   the value at random.
 
-## Names of papers and inks
+## Running it in production
 
-A new name gets 409 `name_taken` if it equals an existing one when the case of the letters A to Z is
-ignored, and all spaces (U+0020), no-break spaces (U+00A0), tabs, carriage returns and line feeds are
-left out. So "SILK350" matches "Silk 350". Any other difference makes another name, as in "Silk-350",
-or "Écru" and "écru". Papers are compared with papers, and inks with inks.
+`stet release` builds the server as out/main. It needs Postgres 14 or later, and makes its own
+tables. Any number of copies can share a database.
 
-A name is stored and shown as it was typed. Look-alikes that an earlier version let in stay separate
-and usable.
+    export DATABASE_URL=postgres://user:password@localhost/gang_run
+    export ADMIN_TOKEN=$(openssl rand -hex 16)    # only the first time
+    out/main    # listens on 127.0.0.1:8080, unless HOST or PORT is set
 
-## What's proved, and what isn't
+**Keep ADMIN_TOKEN's value between starts, and give every copy the same one.** Changing it signs
+everyone out (see Tokens). It's an environment variable, with 16 to 2,048 bytes of UTF-8. It can't
+begin or end with a space, or have a control character such as a line feed or a tab, since no request
+could send it. Given any other value, the service says why and exits with 2, before it touches the
+database.
 
-The proofs are about the code that decides, for whatever sheet and jobs it's given. Three things
-around that code are only tested, for every rule below:
-- That the SQL reads and writes the right rows.
-- That a route passes on the sheet's slots, the spoilage and the `fill_to_run` that were asked for.
-- That the reply shows what was decided.
+### Upgrading
 
-**Proved,** of every plan, whoever chose its slots (src/runs.stet and src/plans.stet):
-- An accepted plan's run covers every order after spoilage, passes nobody's overrun limit, and is
-  the shortest that does.
-- Its jobs have the sheet's paper and inks, fit in its slots, and aren't on another sheet.
-- A plan that can keep those rules is never refused.
-- A plan with no open job is refused for the first that it has of four faults: `job_committed`,
-  `mismatch`, `too_many_slots`, `no_run_length`. The first two name every job with that fault, and no
-  other.
-- `no_run_length` names at least one job. It names each job that no run suits even alone. Of the rest,
-  it names each that can't share a run with one of the others.
+- Stop the older copies as you upgrade. One from before tokens were tied to ADMIN_TOKEN would accept
+  those of any value, and the tokens that it issued wouldn't work on a new copy. It won't start again
+  afterward.
+- The upgrade signs nobody out. Tokens from such a copy count as issued under the value that the
+  upgraded service **first starts with**. So to end them, start it once with the old value, and then
+  change that.
+- **If any of your tokens are from before the service recorded chains, change ADMIN_TOKEN after
+  upgrading.** Otherwise a dismissed admin can return through a token that they issued back then.
 
-**Proved,** of candidates (src/plans.stet and src/candidates.stet):
-- A waiting job's `options` are exactly the numbers of slots with which it could be added under those
-  rules, each with the shortest run. That every job with an option gets listed is only tested.
-- One request asks for waiting jobs at most once, and tries at most 2,000.
+## What's proved, and what's only tested
 
-**Proved,** of choosing slots and filling (src/choices.stet):
-- An accepted plan has every listed job, with any slots that the planner gave.
-- No other choice for the open jobs gives a shorter run, and no open job has a slot that it could do
-  without. For a plan with `fill_to_run`, these two are only tested.
-- A plan is never refused if some choice keeps those rules. It gets `no_slot_choice` only if it has an
-  open job and no choice works, and `no_run_length` only if it has no open job.
-- A plan with no open job gets just the refusal described above, naming the same jobs, whether it's
-  saved or previewed, and with or without filling.
-- Filling accepts a plan exactly when its listed jobs would be accepted alone, and otherwise gives
-  their refusal. It only adds jobs from the waiting ones that it's given, and if it adds any, the run
-  is at most `fill_to_run`.
-- It's given the first 2,000 of the waiting jobs that were found, and `fill_cut_short` is true exactly
-  when more were found (src/sheets.stet). Finding the jobs that count is only tested.
+The proofs are about the code that decides, for any sheet and jobs that it's given. For every rule
+below, it's only tested that the SQL reads and writes the right rows, that a route passes on what was
+asked for, and that the reply shows what was decided.
 
-**Proved,** of the refusals:
-- The four faults above, and `no_slot_choice`, each get the status and code in the table of refusals,
-  and keep their list of jobs.
-- A named job's `shortest_run` and `longest_run` span just the runs that suit it.
-- Saving and previewing both report `sheet_printed` first, then `stale_version`, then `unknown_job`,
-  and only then one of those faults.
-- `unknown_job` names exactly the plan's jobs that weren't found.
-- The check of a customer's lower limit refuses exactly when a planned job would pass it, and names
-  those jobs. That the route makes this check, and on the right jobs, is only tested.
+**Plans.** It's proved that an accepted plan covers every order after spoilage, passes nobody's overrun
+limit, and has the shortest run that does. Its jobs match the sheet, fit in its slots and aren't on
+another sheet. A plan that could keep those rules, with any choice of open slots, is never refused by
+them. If it has no open job, a refusal gives its first fault and names exactly the jobs at fault. With
+open jobs, the order of the faults and the jobs that are named are only tested.
 
-**Proved,** of a correction (src/jobs.stet):
-- It's only saved to the job that was asked for. A quantity or a title that was left out stays as it
-  was.
-- If the job is on a sheet, it's only saved if that sheet is unprinted, and its run covers the new
-  quantity within the overrun limit.
-- The check of the quantity refuses exactly when the run doesn't suit it. The caller then gets
-  `run_too_short` or `over_limit`, naming the job.
+**Choosing and filling.** It's proved that listed jobs stay on, with any slots that the planner gave.
+Without filling, no other choice gives a shorter run, and no open job has a slot to spare. Filling is
+refused only if the listed jobs would be, and if it adds a job, the run is at most `fill_to_run`. It's
+reported as cut short exactly when over 2,000 jobs were found. That it adds each job that it can, oldest
+first, and chooses the best slots for them, is only tested.
 
-**Proved,** of every route, including any that's added later (src/main.stet and src/access.stet):
-- It asks for a token, unless it's `GET /healthz`. If it's for sales staff or for planners, no other
-  role is let in. Finding a token's owner, which role each route is for, and keeping other roles out
-  of the admins' routes are only tested.
-- It can't reach the shop's data until its token has been checked a second time. That this check comes
-  after the whole request has arrived, and refuses a token that has ended, is only tested.
-- It only saves a plan that was accepted in the same transaction, with the run that was worked out.
-- Unless it adds a sheet, it checks that a sheet is unprinted, and checks its version, before it
-  changes any sheet or moves any job. Today's routes check against the `version` that was sent.
-- A new plan for an existing sheet is only saved if that same sheet is unprinted, and has been given a
-  new version. That printing and discarding act on the sheet that they checked is only tested.
+**Candidates.** It's proved that a job's `options` are exactly the ways that it could be added, each
+with its shortest run, and that a request tries 2,000 jobs at most. That every job with an option gets
+listed is only tested.
 
-**Checked by the database at each commit,** whoever writes, and tested with writes that break it:
-- A job starts out waiting. It's on at most one sheet, whose paper and inks it has, and isn't moved
-  straight to another or deleted from one. A sheet isn't overfilled.
-- A sheet's run suits each of its jobs, up to and including the commit that prints it. An empty
-  sheet can't be printed.
-- A printed sheet is never changed or deleted, and its jobs never change, leave or are added to. A
-  customer's limit may then be lowered below what was printed.
-- No token is kept once the one that it's recorded as issued under has ended. Account 1 has no stored
-  token.
-- No paper's name matches another paper's, nor an ink's another ink's, apart from rows that are marked
-  as old look-alikes. Only the upgrade marks any.
+**Corrections and limits.** It's proved that a job on a sheet is only corrected if the sheet is
+unprinted and its run suits the new quantity. The check of a lower limit is proved to refuse exactly
+when a planned job would pass it, but that the route makes this check is only tested.
 
-**Also only tested:**
-- Plans: refusing a job that's listed twice, the order of the faults if there are open jobs, and which
-  jobs `no_slot_choice` names.
-- Filling adds each job that it can, oldest first.
-- A preview changes nothing, and shows what saving would.
-- A correction is saved when it should be, keeps the job's id and place in line, changes no other job
-  or sheet, and is used by every later plan.
-- Tokens: recording who issued each, ending none outside a chain, and accepting only those whose chain
-  began with the copy's own ADMIN_TOKEN.
-- A retry doesn't show a discarded sheet, or do its work twice.
-- Which values of ADMIN_TOKEN the service starts with, and what `GET /healthz` says.
+**Every route,** including any that's added later, is proved to ask for a token, apart from
+`GET /healthz`. One for sales staff or for planners lets in no other role. A route only saves a plan
+that was accepted in the same transaction. Unless it's adding a sheet, it only saves one to a sheet that
+it found unprinted, and whose version it checked. Which role each route is for, and keeping other roles
+out of the admins' routes, are only tested.
 
-**The tests:**
-- Compare choosing, naming and filling with a search of every choice, for up to 5 jobs on 10 slots.
-- Compare the server with a plain model of the spec (src/model.tests), on generated orders of up to
-  12 copies, sets of inks and hundredths of spoilage. After each plan, printing, discard,
-  correction, cancellation or new limit, they compare the reply, the jobs, every sheet and its
-  candidates. Plans may have open jobs and filling, and each is previewed first. Another test
-  retries each such change that succeeded.
-- Send two changes at once, which have to end as the model says they would one at a time
-  (src/races.tests). The races for one job, between two sheets or between a plan and a cancellation,
-  also run in other orders, under simulated faults and on two real servers.
-- Call every route as every role, also while the token is revoked or replaced, and race admins who
-  end each other's tokens. Each route is also called while the database is down.
-- Compare which tokens work with a plain model of the chains (src/token_model.tests), after generated
-  requests, after two at once, and on two copies as ADMIN_TOKEN is changed. Compare generated names
-  with the rule above. On two real servers, issue tokens while their chain is ended, and send eight
-  look-alike names at once. Then search a dump for ADMIN_TOKEN (test/admins.py, which needs pg_dump).
-- Time the largest plans with open jobs and filling, and have 24 planners fill at once on two real
-  servers (test/filling.py, which needs psql).
-- Race corrections against planning, filling and printing on two real servers (test/correcting.py).
-- Watch `GET /healthz` through each kind of outage, and through a silent one on a real server.
-- Upgrade a database that has look-alike names, old tokens and one for account 1.
-- Send the largest requests, have 16 planners search 100,000 waiting jobs at once, and end a chain of
-  100,000 tokens. The scripts for those last two need psql.
+**The database checks** at each commit, whoever writes, that a job is on one matching sheet at most,
+that no sheet is overfilled, that a run suits its jobs until it's printed, and that nothing printed
+changes. It also refuses a new look-alike name, and a token that outlasts the one it was issued under.
+Those checks are tested, and not proved.
+
+**Everything else is only tested.** That includes signing in, chains of tokens, ADMIN_TOKEN, retries,
+previews, requests that race, upgrades and `/healthz`. The tests compare the server with plain models of
+the shop and of the tokens, on generated requests, alone and two at once. They call every route as every
+role, and simulate outages and lost replies. The scripts in test/ race two real servers, send the largest
+requests, and run the example above.
+
+To check all of it, run `stet prove --thorough` and then `stet test --thorough --scripts`, which can take
+half an hour. The scripts need Python 3, curl, psql and pg_dump. NOTES.md lists the rules that must
+always hold, and the smaller ones that this page leaves out.
