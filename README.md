@@ -133,14 +133,15 @@ without `id`, `version` and `is_printed`. It changes nothing and reserves nothin
 ## Printing
 
 Saving a plan commits its jobs, so no other sheet can have them. Until the sheet is marked as printed, a
-planner can give it a new plan or discard it.
+planner can give it a new plan or discard it. Each new plan, and printing, adds one to the sheet's
+`version`. A planner sends the version that they saw, so nobody undoes another's work without knowing.
 
 **Printing can't be undone,** even if the wrong sheet was marked or the run was ruined. The sheet can't
 be discarded, and its jobs can't be canceled or planned again. To print such an order again, enter it
 as a new one, which joins the back of the line. The first still shows as printed.
 
 A customer's overrun limit can't be lowered below what an unprinted sheet overruns. The refusal names
-the jobs, so that a planner can replan them first. A printed sheet doesn't hold the limit up.
+the jobs, so that a planner can replan them first. Once the sheet is printed, it can be lowered.
 
 ## Correcting an order
 
