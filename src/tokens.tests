@@ -14,6 +14,7 @@ test "only admins hand out tokens" {
     ann = hire("ann", each("sales", "planner"))
     expect ann.post("/accounts/2/token", "").status() == 403
     expect admin().post("/accounts/3/token", "").status() == 404
+    expect admin().delete("/accounts/3/token").status() == 404
   })
 }
 
